@@ -1,0 +1,67 @@
+// Interpolation along a line of constant pressure. Every lookup in the tables ends here.
+
+// In degrees Celsius, kJ/kg and kJ/(kg K).
+pub data Point { temperature: F64, enthalpy: F64, entropy: F64 }
+
+// Each of these rises as water is heated at constant pressure, so any of them can find a point.
+pub table Property | symbol: Str | unit: Str | places: u8 {
+  temperature      | "T"         | "C"       | 1
+  enthalpy         | "h"         | "kJ/kg"   | 1
+  entropy          | "s"         | "kJ/kg.K" | 4
+}
+
+pub fn Point.get(self, property: Property) -> F64 {
+  match property {
+    :temperature => @temperature
+    :enthalpy => @enthalpy
+    :entropy => @entropy
+  }
+}
+
+pub fn Point.is_below(self, other: Point) -> Bool {
+  Property.all.all(property => @get(property) < other.get(property))
+}
+
+// Unlike `from + (to - from) * share`, this is exact at both ends, so a table's rows come back as
+// they were written.
+pub fn blend(from: F64, to: F64, share: F64) -> F64 { from * (1.0 - share) + to * share }
+
+pub fn Point.toward(self, other: Point, share: F64) -> Point {
+  Point {
+    temperature: blend(@temperature, other.temperature, share),
+    enthalpy: blend(@enthalpy, other.enthalpy, share),
+    entropy: blend(@entropy, other.entropy, share),
+  }
+}
+
+// How far `value` is along the way from `from` to `to`, where 0 is the start and 1 is the end.
+pub fn share_of(from: F64, to: F64, value: F64) -> F64 {
+  if from == to { 0.0 } else { (value - from) / (to - from) }
+}
+
+// The same, for pressures. Properties are much closer to linear in their logarithm.
+pub fn log_share_of(from: F64, to: F64, pressure: F64) -> F64 {
+  share_of(from.ln(), to.ln(), pressure.ln())
+}
+
+// Returns the positions of two neighboring keys that have `value` between them, or the same
+// position twice if that key is the value.
+pub fn bracket(keys: [F64], value: F64) -> (Size, Size)? {
+  // Nothing is extrapolated, and nothing between the first key and the last is refused.
+  claim (result is not none) == (keys.size > 0 and keys[0] <= value <= keys[keys.size - 1])
+  claim if result is some((low, high)) { low <= high <= low + 1 and high < keys.size }
+  claim if result is some((low, high)) and keys.all(key => not key.is_nan()) {
+    keys[low] <= value <= keys[high]
+  }
+
+  if keys.is_empty() or not (keys[0] <= value <= keys[keys.size - 1]) { return none }
+  high = keys.partition_point(key => key < value)
+  if keys[high] == value { (high, high) } else { (high - 1, high) }
+}
+
+// Finds the point of a curve at which `property` has this value, or none if it's off either end.
+pub fn find(points: [Point], property: Property, value: F64) -> Point? {
+  keys = points.map(point => point.get(property))
+  (low, high) = try bracket(keys, value)
+  points[low].toward(points[high], share_of(keys[low], keys[high], value))
+}
