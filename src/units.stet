@@ -1,0 +1,21 @@
+// Inside the program, pressures are in kPa and temperatures are in degrees Celsius.
+
+pub table PressureUnit | symbol: Str | power_of_ten: i8 {
+  kilopascal           | "kPa"       | 0
+  bar                  | "bar"       | 2
+  megapascal           | "MPa"       | 3
+}
+
+// Returns none unless the result is finite and above zero. It moves the decimal point instead of
+// multiplying, so that 1.1 bar, 0.11 MPa and 110 kPa are exactly the same pressure.
+pub fn PressureUnit.to_kilopascals(self, amount: F64) -> F64? {
+  (digits, exponent) = try amount.decimal_digits()
+  pressure = F64.from_decimal(digits, exponent + Int(@power_of_ten))
+  if pressure > 0.0 and pressure.is_finite() { pressure } else { none }
+}
+
+test "a pressure is the same in every unit" {
+  expect PressureUnit.bar.to_kilopascals(1.1) == 110.0
+  expect PressureUnit.megapascal.to_kilopascals(0.11) == 110.0
+  expect PressureUnit.megapascal.to_kilopascals(each(0.0, -1.0, 1e308)) is none
+}
