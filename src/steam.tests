@@ -1,0 +1,79 @@
+import ./mistake { Mistake }
+import ./saturation
+import ./superheated
+
+const saturation_rows = """
+  p_kPa,T_C,vf,hf,hg,sf,sg
+  100,100,0.001,400,2680,1.3,7.4
+  200,120,0.001,500,2710,1.5,7.1
+  400,144,0.001,600,2730,1.8,6.9
+  """
+
+// The isobar at 1600 kPa is beyond the saturation table, as a supercritical one would be.
+const superheated_rows = """
+  p_MPa,T_C,h,s
+  0.1,Sat.,2680,7.4
+  0.1,200,2880,7.8
+  0.1,300,3080,8.2
+  0.1,400,3280,8.5
+  0.4,143.6,2729,6.9
+  0.4,300,3060,7.6
+  0.4,200,2860,7.2
+  1.6,250,2920,6.7
+  1.6,300,3040,6.9
+  """
+
+fn tables_with(rows: Str) -> Tables {
+  saturated = saturation.read(saturation_rows)
+  Tables { saturation: saturated, superheated: superheated.read(rows, saturated) }
+}
+
+fn describe(pressure: F64, property: Property, value: F64) -> Text {
+  state = tables_with(superheated_rows).state(pressure, property, value) else return "outside"
+  numbers = Property.all.map(shown => state.point.get(shown).to_fixed(2))
+  "{numbers.join(" ")} wetness {state.wetness().to_fixed(2)}"
+}
+
+test describe {
+  100.0, :enthalpy, 2110.0    => "100.00 2110.00 5.88 wetness 0.25"
+  200.0, :temperature, 120.0  => "120.00 500.00 1.50 wetness 1.00"
+  400.0, :temperature, 110.0  => "110.00 450.25 1.40 wetness 1.00"
+  1600.0, :temperature, 100.0 => "100.00 401.50 1.30 wetness 1.00"
+  100.0, :temperature, 400.0  => "400.00 3280.00 8.50 wetness 0.00"
+  400.0, :entropy, 7.4        => "250.00 2960.00 7.40 wetness 0.00"
+  200.0, :temperature, 300.0  => "300.00 3070.00 7.90 wetness 0.00"
+  800.0, :temperature, 250.0  => "250.00 2940.00 7.05 wetness 0.00"
+}
+
+test "there's no gap between wet and superheated steam, even between isobars" {
+  expect describe(200.0, :enthalpy, each(2709.999, 2710.001)) == "120.00 2710.00 7.10 wetness 0.00"
+}
+
+test "a state is outside unless the isobars on both sides reach it" {
+  (pressure, temperature) = each(
+    (100.0, 400.1),
+    (101.0, 300.1),
+    (800.0, 249.9),
+    (800.0, 144.1),
+    (99.0, 200.0),
+    (1601.0, 300.0),
+    (400.0, 99.9),
+  )
+  expect describe(pressure, :temperature, temperature) == "outside"
+}
+
+fn complaint(rows: Str) -> Text {
+  _ = tables_with("p_kPa,T_C,h,s\n{rows}") catch Mistake(e) {
+    return "{e.line else 0}: {e.message}"
+  }
+
+  "none"
+}
+
+test complaint {
+  "100,50,200,0.7"                     => "2: this row is below the boiling point, so it isn't superheated"
+  "100,200,2880,7.8\n100,300,2080,8.2" => "3: T_C, h and s should be above those at 200.0 C"
+  "100,200,2880,7.8\n100,200,2881,7.9" => "3: T_C, h and s should be above those at 200.0 C"
+  "100,sat,2680,7.4"                   => "2: there's no superheated row for 100 kPa"
+  "900,sat,2770,6.6"                   => "2: there's no superheated row for 900 kPa"
+}

@@ -1,0 +1,136 @@
+// The superheated table, which lists steam at several temperatures along each of its isobars.
+import ./curve { Point }
+import ./mistake
+import ./saturation { SaturationTable }
+import ./sheet
+
+// The saturation table says where an isobar begins. A row within this many degrees of that is taken
+// for the same point, rounded differently, and is left out.
+const saturation_margin = 1.0
+
+data Isobar { pressure: F64, points: List<Point>, starts_saturated: Bool }
+
+// A point on each of two neighboring isobars, between which it's safe to interpolate. `height` goes
+// from 0 for the coldest pair to 1 for the hottest.
+data Rung { height: F64, lower: Point, upper: Point }
+
+// `ladders[i]` joins `isobars[i]` to the next isobar.
+pub type SuperheatedTable { isobars: List<Isobar>, ladders: List<List<Rung>> }
+
+fn is_marked_saturated(row: sheet.Row) -> Bool { row.text("T_C").lower_ascii().starts_with("sat") }
+
+fn read_point(row: sheet.Row) -> Point {
+  Point { temperature: row.number("T_C"), enthalpy: row.number("h"), entropy: row.number("s") }
+}
+
+fn read_isobar(rows: [sheet.Row], saturated: SaturationTable) -> Isobar {
+  pressure = rows[0].pressure
+  boiling = saturated.at(pressure)
+  var points = List<Point>()
+  if boiling is some(start) { points.push(start.vapor) }
+
+  listed = rows.filter(row => not is_marked_saturated(row)).map(row => (row.line, read_point(row)))
+  for (line, point) in listed.sorted_by(((_, point)) => point.temperature) {
+    if boiling is some(start) {
+      superheat = point.temperature - start.vapor.temperature
+      if superheat.abs() <= saturation_margin { continue }
+      if superheat < 0.0 {
+        fail mistake.on_line(line, "this row is below the boiling point, so it isn't superheated")
+      }
+    }
+
+    if points.last() is some(last) and not last.is_below(point) {
+      colder = last.temperature.to_fixed(1)
+      fail mistake.on_line(line, "T_C, h and s should be above those at {colder} C")
+    }
+
+    points.push(point)
+  }
+
+  if points.is_empty() or (boiling is not none and points.size == 1) {
+    fail mistake.on_line(rows[0].line, "there's no superheated row for {pressure} kPa")
+  }
+
+  Isobar { pressure, points, starts_saturated: boiling is not none }
+}
+
+fn Isobar.coldest(self) -> F64 { @points[0].temperature }
+
+fn Isobar.hottest(self) -> F64 { @points[@points.size - 1].temperature }
+
+// Where this isobar's rows lie on the way from one temperature to another.
+fn Isobar.heights(self, bottom: F64, top: F64) -> List<F64> {
+  @points
+    .filter(point => bottom < point.temperature < top)
+    .map(point => curve.share_of(bottom, top, point.temperature))
+}
+
+fn Isobar.at_height(self, bottom: F64, top: F64, height: F64) -> Point {
+  // The clamp only undoes rounding, as the height is from 0 to 1.
+  temperature = curve.blend(bottom, top, height).clamp(bottom, top)
+  curve.find(@points, :temperature, temperature) else panic("a ladder stays within its isobars")
+}
+
+// Pairs up the points of two isobars, over the temperatures that both reach. Steam that's barely
+// superheated on the lower isobar would be liquid on the upper one, so where both start at
+// saturation the rungs tilt, and the first one follows the saturation line.
+fn ladder(lower: Isobar, upper: Isobar) -> List<Rung> {
+  top = min(lower.hottest(), upper.hottest())
+  shared_bottom = max(lower.coldest(), upper.coldest())
+  if shared_bottom > top { return [] }
+
+  (lower_bottom, upper_bottom) = if lower.starts_saturated and upper.starts_saturated {
+    (lower.coldest(), upper.coldest())
+  } else {
+    (shared_bottom, shared_bottom)
+  }
+
+  heights = lower.heights(lower_bottom, top) + upper.heights(upper_bottom, top) + [0.0, 1.0]
+  heights.sorted_by(height => height).map(height => Rung {
+    height,
+    lower: lower.at_height(lower_bottom, top, height),
+    upper: upper.at_height(upper_bottom, top, height),
+  })
+}
+
+pub fn read(text: Str, saturated: SaturationTable) -> SuperheatedTable {
+  rows = sheet.read(text).sorted_by(row => row.pressure)
+  var isobars = List<Isobar>(), ladders = List<List<Rung>>()
+  for group in rows.chunks_by(row => row.pressure.bits()) {
+    isobar = read_isobar(group, saturated)
+    if isobars.last() is some(last) { ladders.push(ladder(last, isobar)) }
+    isobars.push(isobar)
+  }
+
+  SuperheatedTable { isobars, ladders }
+}
+
+// Bends a curve so that it starts exactly at `start`, and ends where it did.
+fn pin_start(edit points: List<Point>, rungs: [Rung], start: Point) {
+  first = points.first() else return
+  for at, rung in rungs {
+    pull = 1.0 - rung.height
+    points[at].temperature += pull * (start.temperature - first.temperature)
+    points[at].enthalpy += pull * (start.enthalpy - first.enthalpy)
+    points[at].entropy += pull * (start.entropy - first.entropy)
+  }
+
+  points[0] = start
+}
+
+// Steam at this pressure, as far as the table has it. `saturated_vapor` is the saturation table's
+// answer for the same pressure, which the curve has to meet or there would be a gap between them.
+pub fn SuperheatedTable.vapor_curve(self, pressure: F64, saturated_vapor: Point?) -> List<Point> {
+  (low, high) = curve.bracket(@isobars.map(isobar => isobar.pressure), pressure) else return []
+  lower = @isobars[low]
+  upper = @isobars[high]
+  if low == high { return lower.points }
+
+  share = curve.log_share_of(lower.pressure, upper.pressure, pressure)
+  var points = @ladders[low].map(rung => rung.lower.toward(rung.upper, share))
+  if lower.starts_saturated and upper.starts_saturated and saturated_vapor is some(start) {
+    pin_start(edit points, @ladders[low], start)
+  }
+
+  points
+}
