@@ -1,0 +1,68 @@
+// The files in examples/, for other tests to use.
+import ./curve { Point }
+import ./if97
+import ./saturation
+import ./sheet
+import ./steam { Tables }
+import ./superheated
+
+const files = embed "../examples/"
+
+pub fn text(name: Str) -> Text {
+  (_, bytes) = files.first_where(((file, _)) => file == name) else panic("no such example")
+  bytes.utf8_lossy()
+}
+
+fn read_tables() -> Tables {
+  saturated = saturation.read(text("saturated.csv"))
+  Tables {
+    saturation: saturated,
+    superheated: superheated.read(text("superheated.csv"), saturated),
+  }
+}
+
+pub const tables: Tables = read_tables() catch _ { panic("the example tables are valid") }
+
+fn is_rounded(row: sheet.Row, enthalpy: Str, entropy: Str, exact: Point) -> Bool {
+  row.text(enthalpy) == exact.enthalpy.to_fixed(2)
+    and row.text(entropy) == exact.entropy.to_fixed(4)
+}
+
+test "every row of the example tables is IF97, rounded" {
+  for row in sheet.read(text("saturated.csv")) {
+    boiling = if97.boiling_point(row.pressure)
+    expect row.text("T_C") == boiling.to_fixed(2)
+    expect row.text("vf") == if97.liquid_volume(row.pressure, boiling).to_fixed(6)
+    expect is_rounded(row, "hf", "sf", if97.liquid(row.pressure, boiling))
+    expect is_rounded(row, "hg", "sg", if97.vapor(row.pressure, boiling))
+  }
+
+  for row in sheet.read(text("superheated.csv")) {
+    expect is_rounded(row, "h", "s", if97.vapor(row.pressure, row.number("T_C")))
+  }
+}
+
+// This is the lookup that a turbine stage makes. The steps are chosen to fall between the rows.
+test "between the rows, enthalpy from entropy is within 1 kJ/kg of IF97" {
+  for step in 0..64 {
+    pressure = 2.1 * 1.15.powi(step)
+    boiling = if97.boiling_point(pressure)
+    for share in [0.0001, 0.01, 0.03, 0.1, 0.3, 0.6, 0.99] {
+      exact = if97.vapor(pressure, boiling + share * (700.0 - boiling))
+      found = tables.state(pressure, :entropy, exact.entropy) else panic("it's in the tables")
+      expect found.point.enthalpy.is_near(exact.enthalpy, 1.0)
+    }
+  }
+}
+
+// This is the lookup that a boiler makes, here up to supercritical pressures.
+test "between the rows, enthalpy from temperature is within 0.1% of IF97" {
+  for step in 0..22 {
+    pressure = 550.0 * 1.2.powi(step)
+    for temperature in [487.0, 538.0, 566.0, 612.0] {
+      exact = if97.vapor(pressure, temperature).enthalpy
+      found = tables.state(pressure, :temperature, temperature) else panic("it's in the tables")
+      expect found.point.enthalpy.is_near(exact, exact / 1000.0)
+    }
+  }
+}
