@@ -1,0 +1,68 @@
+// A plant as the student describes it, before anything has checked that the parts fit together.
+
+// Efficiencies and wetness are shares of 1, and not percentages.
+pub data Design {
+  parts: List<Part>,
+  pipes: List<Pipe>,
+  generator_efficiency: F64,
+  max_wetness: F64,
+}
+
+pub data Part { name: Text, line: Size, kind: Kind }
+
+pub type Kind =
+  | boiler(Boiler)
+  | stage(Stage)
+  | tap(Tap)
+  | reheater(temperature: F64)
+  | condenser(pressure: F64)
+  | pump(efficiency: F64)
+  | open_heater
+  | closed_heater(ClosedHeater)
+  | mixer
+
+// With no temperature, it makes dry saturated steam.
+pub data Boiler { pressure: F64, temperature: F64?, efficiency: F64 }
+
+// The last stage has no exhaust pressure of its own, since the condenser sets it.
+pub data Stage { exhaust: F64?, efficiency: F64 }
+
+// With no pressure, it bleeds from its stage's exhaust. The optimizer leaves a fixed tap alone.
+pub data Tap { stage: Text, pressure: F64?, is_fixed: Bool }
+
+// Feedwater leaves `terminal_difference` below the temperature at which the steam condenses. A
+// drain cooler brings the condensate down to `drain_approach` above the feedwater that comes in.
+pub data ClosedHeater { terminal_difference: F64, drain_approach: F64? }
+
+pub table Outlet | suffix: Str {
+  main           | ""
+  drain          | ".drain"
+}
+
+// Any number of pipes may end at `drains`, each through its own trap. The others take exactly one.
+pub table Inlet | suffix: Str {
+  main          | ""
+  steam         | ".steam"
+  drains        | ".drains"
+}
+
+pub data Pipe { from: Text, outlet: Outlet, to: Text, inlet: Inlet, line: Size }
+
+pub fn Pipe.label(self) -> Text { "{@from}{@outlet.suffix} -> {@to}{@inlet.suffix}" }
+
+pub fn Kind.is_heater(self) -> Bool { self is :open_heater | :closed_heater(_) }
+
+pub fn Kind.has_outlet(self, outlet: Outlet) -> Bool {
+  match outlet {
+    :main => true
+    :drain => self is :closed_heater(_)
+  }
+}
+
+pub fn Kind.has_inlet(self, inlet: Inlet) -> Bool {
+  match inlet {
+    :main => self is not :tap(_)
+    :steam => @is_heater()
+    :drains => @is_heater() or self is :condenser(_) | :mixer
+  }
+}
