@@ -1,0 +1,82 @@
+// The pressures along the turbine. With no losses in pipes or heaters, every connection in the
+// plant is at one of them.
+import ./design { Part, Stage, Tap }
+import ./layout { Layout }
+import ./mistake
+
+// `owner` is the boiler, tap or stage that sets this pressure, and `tap` is the one that bleeds at
+// it.
+pub data Level { owner: Text, label: Text, described: F64, tap: Text?, is_free: Bool }
+
+fn taps_of(layout: Layout, stage: Str) -> List<(Part, Tap)> {
+  layout.wired.design.parts.filter_map(part => {
+    if part.kind is :tap(tap) and tap.stage == stage { (part, tap) } else { none }
+  })
+}
+
+fn exhaust_level(part: Part, stage: Stage, next: Part, taps: [(Part, Tap)]) -> Level {
+  if next.kind is :condenser(described) {
+    if stage.exhaust is not none {
+      fail mistake.on_line(
+        part.line,
+        "leave out exhaust=, since the condenser sets it for the last stage",
+      )
+    }
+
+    if taps.first() is some((tap, _)) {
+      fail mistake.on_line(tap.line, "the last stage's exhaust is too cold to heat the condensate")
+    }
+
+    return Level { owner: part.name, label: next.name, described, tap: none, is_free: false }
+  }
+
+  described = stage.exhaust else fail mistake.on_line(part.line, "exhaust= is missing")
+  untapped = Level {
+    owner: part.name,
+    label: "{part.name} exhaust",
+    described,
+    tap: none,
+    is_free: false,
+  }
+
+  match taps {
+    [] => untapped
+    [(only, tap)] => Level { ..untapped, tap: only.name, is_free: not tap.is_fixed }
+    [_, (second, _), ..] =>
+      fail mistake.on_line(second.line, "{part.name} already has a tap at its exhaust")
+  }
+}
+
+// From the boiler to the condenser. The taps inside a stage are in the order that they're listed.
+pub fn along_turbine(layout: Layout) -> List<Level> {
+  var levels = List<Level>()
+  for position, part in layout.around {
+    if part.kind is :boiler(boiler) {
+      levels.push(Level {
+        owner: part.name,
+        label: part.name,
+        described: boiler.pressure,
+        tap: none,
+        is_free: false,
+      })
+    }
+
+    :stage(stage) = part.kind else continue
+    taps = taps_of(layout, part.name)
+    for (inner, tap) in taps {
+      described = tap.pressure else continue
+      levels.push(Level {
+        owner: inner.name,
+        label: inner.name,
+        described,
+        tap: inner.name,
+        is_free: not tap.is_fixed,
+      })
+    }
+
+    at_exhaust = taps.filter(((_, tap)) => tap.pressure is none)
+    levels.push(exhaust_level(part, stage, layout.around[position + 1], at_exhaust))
+  }
+
+  levels
+}

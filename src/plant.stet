@@ -1,0 +1,142 @@
+// A checked design, with its names turned into positions so that it can be solved many times.
+import ./design { Design, Kind, Part, Pipe }
+import ./layout { Layout }
+import ./levels { Level }
+import ./wiring { Wiring }
+
+// A connection. For each kg from the boiler it carries `base_flow`, plus `shares[i]` times bleed i:
+// 1 where that bleed runs through it, -1 where that bleed has gone around it, and otherwise 0.
+pub data Link { label: Text, level: Size, base_flow: F64, shares: List<F64> }
+
+// A part and its links. A stage's side outlets are its taps, and a closed heater's is its drain. A
+// heater's first side inlet is its steam, and all other side inlets are drains.
+pub data Unit {
+  name: Text,
+  kind: Kind,
+  inlet: Size,
+  outlet: Size,
+  side_inlets: List<Size>,
+  side_outlets: List<Size>,
+}
+
+// `heater` is a position in the plant's units.
+pub data Bleed { tap: Text, level: Size, link: Size, heater: Size }
+
+// The links are in the order of the design's pipes, the bleeds are in order along the turbine, and
+// the units are in order from the boiler, with each drain pump after its heater.
+pub type Plant {
+  pub readonly layout: Layout,
+  pub readonly levels: List<Level>,
+  pub readonly links: List<Link>,
+  pub readonly units: List<Unit>,
+  pub readonly bleeds: List<Bleed>,
+}
+
+pub fn Plant.design(self) -> read Design { @layout.wired.design }
+
+pub fn Plant.described_pressures(self) -> List<F64> { @levels.map(level => level.described) }
+
+pub fn Plant.heater_name(self, bleed: Bleed) -> Str { @units[bleed.heater].name }
+
+fn level_of(wired: Wiring, pressures: [Level], pipe: Pipe) -> Size {
+  source = wired.part(pipe.from)
+  target = wired.part(pipe.to)
+  pipes = wired.design.pipes
+  match source.kind {
+    :boiler(_) | :stage(_) | :tap(_) => {
+      pressures.find_where(level => level.owner == source.name or level.tap == source.name)
+        else panic("the boiler, each stage and each tap have a level")
+    }
+    :reheater(_) | :condenser(_) =>
+      level_of(wired, pressures, pipes[wired.entering(source.name, :main)])
+    :open_heater => level_of(wired, pressures, pipes[wired.entering(source.name, :steam)])
+    :closed_heater(_) if pipe.outlet == :drain =>
+      level_of(wired, pressures, pipes[wired.entering(source.name, :steam)])
+    // The feed line is at the pressure of the next open heater or the boiler, which it has to
+    // enter.
+    :pump(_) | :closed_heater(_) | :mixer =>
+      level_of(wired, pressures, wired.pipe_from(target.name, :main))
+  }
+}
+
+fn unit_of(wired: Wiring, pressures: [Level], part: Part) -> Unit {
+  var side_inlets = List<Size>(), side_outlets = List<Size>()
+  if part.kind.is_heater() { side_inlets.push(wired.entering(part.name, :steam)) }
+  for link, pipe in wired.design.pipes {
+    if pipe.to == part.name and pipe.inlet == :drains { side_inlets.push(link) }
+  }
+
+  if part.kind.has_outlet(:drain) { side_outlets.push(wired.leaving(part.name, :drain)) }
+  for name in pressures.filter_map(level => level.tap) {
+    if stage_of(wired, name) == part.name { side_outlets.push(wired.leaving(name, :main)) }
+  }
+
+  Unit {
+    name: part.name,
+    kind: part.kind,
+    inlet: wired.entering(part.name, :main),
+    outlet: wired.leaving(part.name, :main),
+    side_inlets,
+    side_outlets,
+  }
+}
+
+fn stage_of(wired: Wiring, tap_name: Str) -> Str {
+  :tap(tap) = wired.part(tap_name).kind else panic("a level names a tap")
+  tap.stage
+}
+
+// Follows a bleed through heaters and drains until it joins the main loop again, and returns its
+// share of each link.
+fn shares_of(layout: Layout, tap: Str) -> List<F64> {
+  wired = layout.wired
+  var shares = List.filled(wired.design.pipes.size, 0.0), link = wired.leaving(tap, :main)
+  loop {
+    shares[link] = 1.0
+    target = wired.part(wired.design.pipes[link].to)
+    match target.kind {
+      :closed_heater(_) => link = wired.leaving(target.name, :drain)
+      :pump(_) => link = wired.leaving(target.name, :main)
+      else => break
+    }
+  }
+
+  leaves = layout.position(stage_of(wired, tap)) else panic("a tap's stage is on the loop")
+  joins = layout.position(wired.design.pipes[link].to) else panic("a drain ends on the loop")
+  for part in layout.around[leaves..joins] { shares[wired.leaving(part.name, :main)] = -1.0 }
+  shares
+}
+
+pub fn Plant.new(take described: Design) -> Plant {
+  layout = Layout(Wiring(described))
+  wired = layout.wired
+  pressures = levels.along_turbine(layout)
+
+  var units = List<Unit>()
+  for part in layout.around {
+    units.push(unit_of(wired, pressures, part))
+    if layout.drain_pump(part) is some(pump) { units.push(unit_of(wired, pressures, pump)) }
+  }
+
+  var bleeds = List<Bleed>()
+  for level, pressure in pressures {
+    tap = pressure.tap else continue
+    link = wired.leaving(tap, :main)
+    heater = units.find_where(unit => unit.side_inlets.has(link)) else panic("a tap feeds a heater")
+    bleeds.push(Bleed { tap, level, link, heater })
+  }
+
+  routes = bleeds.map(bleed => shares_of(layout, bleed.tap))
+  var links = List<Link>()
+  for link, pipe in wired.design.pipes {
+    is_on_loop = pipe.outlet == :main and layout.position(pipe.from) is not none
+    links.push(Link {
+      label: pipe.label(),
+      level: level_of(wired, pressures, pipe),
+      base_flow: if is_on_loop { 1.0 } else { 0.0 },
+      shares: routes.map(route => route[link]),
+    })
+  }
+
+  Plant { layout, levels: pressures, links, units, bleeds }
+}

@@ -1,0 +1,59 @@
+import ./mistake { Mistake }
+import ./plant_file
+import ./samples
+
+fn plant_of(text: Str) -> Plant { Plant(plant_file.read(text)) }
+
+test "each link has its pressure, and its flow in terms of the bleeds" {
+  plant = plant_of(samples.text("pumped-drain.plant"))
+  pressures = plant.described_pressures()
+  expect plant.links.map(
+    link => "{link.label}: {pressures[link.level]} {link.base_flow} {link.shares}"
+  )
+    == [
+      "boiler -> hp: 15000 1 [0, 0]",
+      "hp -> reheater: 4000 1 [-1, 0]",
+      "reheater -> lp: 4000 1 [-1, 0]",
+      "lp -> condenser: 10 1 [-1, -1]",
+      "condenser -> pump1: 10 1 [-1, -1]",
+      "pump1 -> deaerator: 500 1 [-1, -1]",
+      "deaerator -> pump2: 500 1 [-1, 0]",
+      "pump2 -> heater: 15000 1 [-1, 0]",
+      "heater -> mixer: 15000 1 [-1, 0]",
+      "mixer -> boiler: 15000 1 [0, 0]",
+      "hp-tap -> heater.steam: 4000 0 [1, 0]",
+      "lp-tap -> deaerator.steam: 500 0 [0, 1]",
+      "heater.drain -> pump3: 4000 0 [1, 0]",
+      "pump3 -> mixer.drains: 15000 0 [1, 0]",
+    ]
+}
+
+fn free_levels(text: Str) -> List<Text> {
+  plant_of(text).levels.filter(level => level.is_free).map(level => level.label)
+}
+
+test "only the pressures of taps that aren't fixed are free" {
+  pumped = samples.text("pumped-drain.plant")
+  expect free_levels(samples.text("reheat.plant")) == ["hp-tap", "lp-tap"]
+  expect free_levels(pumped) == ["hp exhaust", "lp-tap"]
+  expect free_levels(pumped.replace("=exhaust", "=exhaust fixed")) == ["lp-tap"]
+}
+
+// What's wrong with the plant after this edit.
+fn complaint(before: Str, after: Str) -> Text {
+  _ = plant_of(samples.text("pumped-drain.plant").replace(before, after)) catch Mistake(e) {
+    return e.message
+  }
+
+  "none"
+}
+
+test "each exhaust has one pressure, and at most one tap" {
+  expect complaint("exhaust=4MPa", "") == "exhaust= is missing"
+  expect complaint("lp         efficiency", "lp exhaust=10kPa efficiency")
+    == "leave out exhaust=, since the condenser sets it for the last stage"
+  expect complaint("stage=lp pressure=0.5MPa", "stage=hp pressure=exhaust")
+    == "hp already has a tap at its exhaust"
+  expect complaint("pressure=0.5MPa", "pressure=exhaust")
+    == "the last stage's exhaust is too cold to heat the condensate"
+}
