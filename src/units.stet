@@ -14,6 +14,11 @@ pub fn PressureUnit.to_kilopascals(self, amount: F64) -> F64? {
   if pressure > 0.0 and pressure.is_finite() { pressure } else { none }
 }
 
+// A pressure is shown with all its digits, so that it can be put back in a plant file unchanged.
+pub fn kilopascals(pressure: F64) -> Text { pressure.without_exponent() }
+
+pub fn percent(share: F64, places: u8) -> Text { (100.0 * share).to_fixed(places) }
+
 test "a pressure is the same in every unit" {
   expect PressureUnit.bar.to_kilopascals(1.1) == 110.0
   expect PressureUnit.megapascal.to_kilopascals(0.11) == 110.0

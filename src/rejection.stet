@@ -1,0 +1,52 @@
+// The reasons that a well-formed plant can't be run at some set of pressures.
+import ./curve { Property }
+import ./units
+
+// A pressure, and the name of the place that has it.
+pub data Place { name: Text, pressure: F64 }
+
+pub type Rejection =
+  | not_falling(earlier: Place, later: Place)
+  | no_saturation(Place)
+  | no_state(Place, property: Property, value: F64)
+  | not_steam(boiler: Text)
+  | reheater_cools(reheater: Text, inlet_temperature: F64)
+  | pump_lowers(pump: Text, from: F64, to: F64)
+  | boils(Place)
+  | drains_uphill(link: Text, from: F64, to: F64)
+  | negative_flow(link: Text, flow: F64)
+  | too_wet(stage: Text, wetness: F64, limit: F64)
+  | no_power
+  | unbalanced(part: Text)
+  | no_solution
+
+fn Place.text(self) -> Text { "{@name} at {units.kilopascals(@pressure)} kPa" }
+
+fn percent(share: F64) -> Text { "{units.percent(share, 2)}%" }
+
+pub fn Rejection.message(self) -> Text {
+  match self {
+    :not_falling(earlier, later) =>
+      "pressures must fall strictly along the turbine, but {later.text()} follows {earlier.text()}"
+    :no_saturation(place) => "outside the saturation table: {place.text()}"
+    :no_state(place, property, value) => {
+      known = "{property.symbol} = {value.to_fixed(property.places)} {property.unit}"
+      "outside the tables: {place.text()} and {known}"
+    }
+    :not_steam(boiler) => "{boiler} is too cold to make steam at its pressure"
+    :reheater_cools(reheater, inlet) =>
+      "{reheater} wouldn't heat its steam, which arrives at {inlet.to_fixed(1)} C"
+    :pump_lowers(pump, from, to) =>
+      "{pump} would have to pump down from {units.kilopascals(from)} to {units.kilopascals(to)} kPa"
+    :boils(place) => "the feedwater would boil in {place.text()}"
+    :drains_uphill(link, from, to) =>
+      "{link} can't drain from {units.kilopascals(from)} up to {units.kilopascals(to)} kPa"
+    :negative_flow(link, flow) =>
+      "negative bleed: {link} would carry {percent(flow)} of the boiler's flow"
+    :too_wet(stage, wetness, limit) =>
+      "the exhaust of {stage} would be {percent(wetness)} wet, and the limit is {percent(limit)}"
+    :no_power => "the pumps would use all that the generator makes"
+    :unbalanced(part) => "no flows were found that balance {part}"
+    :no_solution => "the heaters' balances have no single solution"
+  }
+}
