@@ -14,9 +14,9 @@ test "a closed heater that drains back into an open one" {
 }
 
 // Worked by hand. With this terminal difference the feedwater leaves with the drain's enthalpy,
-// 1087.4. It enters with 640.1 + 0.001093 * (15000 - 500) = 655.9, and the steam brings 3155.0.
+// 1087.4. It enters with 640.1 + 0.001093 * (15000 - 500) = 655.9, and the steam brings 3154.0.
 test "a closed heater whose drain is pumped forward" {
   bleeds = bleeds_of(samples.text("pumped-drain.plant").replace("ttd=0K", "ttd=2.9K"))
-  expect bleeds[0].is_near((1087.4 - 655.9) / (3155.0 - 655.9), 0.0005)
-  expect bleeds[1].is_near((1.0 - bleeds[0]) * (640.1 - 192.3) / (3014.8 - 192.3), 0.0005)
+  expect bleeds[0].is_near((1087.4 - 655.9) / (3154.0 - 655.9), 0.0005)
+  expect bleeds[1].is_near((1.0 - bleeds[0]) * (640.1 - 192.3) / (3013.6 - 192.3), 0.0005)
 }

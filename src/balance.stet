@@ -1,0 +1,155 @@
+// Decides whether a solved plant is acceptable, and adds up its energy.
+import ./plant { Plant, Unit }
+import ./rejection { Place, Rejection }
+import ./solver { Streams }
+import ./steam { Tables }
+
+// In kJ for each kg from the boiler. `electricity` is what's left after running the pumps.
+pub data Energy {
+  fuel: F64,
+  heat_in: F64,
+  turbine: F64,
+  generator: F64,
+  pumps: F64,
+  heat_out: F64,
+  electricity: F64,
+}
+
+// A plant at one set of pressures. Only `solve` makes one, so each has passed its checks.
+pub type Balance {
+  pub readonly pressures: List<F64>,
+  pub readonly streams: Streams,
+  pub readonly energy: Energy,
+  pub readonly efficiency: F64,
+}
+
+// Both are for each kg from the boiler, and far below anything that's printed.
+const mass_tolerance = 1e-9
+const energy_tolerance = 1e-6
+
+// What leaves a unit, less what enters it.
+fn gain(unit: Unit, carried: fn(Size) -> F64) -> F64 {
+  carried(unit.outlet)
+    + unit.side_outlets.sum(carried)
+    - carried(unit.inlet)
+    - unit.side_inlets.sum(carried)
+}
+
+fn energy_gain(streams: Streams, unit: Unit) -> F64 {
+  gain(unit, link => streams.flows[link] * streams.states[link].point.enthalpy)
+}
+
+// This goes by the connections alone, and not by the solver's equations. Only heaters and mixers
+// have an energy balance to meet, since the other parts' heat or work is whatever closes theirs.
+fn is_balanced(streams: Streams, unit: Unit) -> Bool {
+  if not gain(unit, link => streams.flows[link]).is_near(0.0, mass_tolerance) { return false }
+  is_insulated = unit.kind.is_heater() or unit.kind is :mixer
+  not is_insulated or energy_gain(streams, unit).is_near(0.0, energy_tolerance)
+}
+
+fn add_up(plant: Plant, streams: Streams) -> Energy {
+  var heat_in = 0.0, turbine = 0.0, pumps = 0.0, heat_out = 0.0
+  for unit in plant.units {
+    gained = energy_gain(streams, unit)
+    match unit.kind {
+      :boiler(_) | :reheater(_) => heat_in += gained
+      :stage(_) => turbine -= gained
+      :pump(_) => pumps += gained
+      :condenser(_) => heat_out -= gained
+      :open_heater | :closed_heater(_) | :mixer | :tap(_) => {}
+    }
+  }
+
+  :boiler(boiler) = plant.units[0].kind else panic("the units start at the boiler")
+  generator = turbine * plant.design().generator_efficiency
+  fuel = heat_in / boiler.efficiency
+  Energy { fuel, heat_in, turbine, generator, pumps, heat_out, electricity: generator - pumps }
+}
+
+fn check_falling(plant: Plant, pressures: [F64]) {
+  claim if succeeds {
+    every at in 1..pressures.size { pressures[at] < pressures[at - 1] }
+  }
+
+  for at in 1..pressures.size {
+    if not (pressures[at] < pressures[at - 1]) {
+      fail Rejection.not_falling(
+        Place { name: plant.levels[at - 1].label, pressure: pressures[at - 1] },
+        Place { name: plant.levels[at].label, pressure: pressures[at] },
+      )
+    }
+  }
+}
+
+// Bleeds come first, since a negative one explains any other flow that's negative.
+fn check_flows(plant: Plant, flows: [F64]) {
+  claim if succeeds {
+    every flow in flows { flow >= 0.0 }
+  }
+
+  for bleed in plant.bleeds { check_flow(plant, bleed.link, flows[bleed.link]) }
+  for link, flow in flows { check_flow(plant, link, flow) }
+}
+
+fn check_flow(plant: Plant, link: Size, flow: F64) {
+  if not (flow >= 0.0) { fail Rejection.negative_flow(plant.links[link].label, flow) }
+}
+
+fn check_drains(plant: Plant, streams: Streams, unit: Unit) {
+  shell = if unit.kind is :closed_heater(_) { unit.side_outlets[0] } else { unit.outlet }
+  to = streams.states[shell].pressure
+  for link in unit.side_inlets {
+    from = streams.states[link].pressure
+    if from < to {
+      fail Rejection.drains_uphill(plant.links[link].label, from, to)
+    }
+  }
+}
+
+fn check_wetness(plant: Plant, streams: Streams, unit: Unit) {
+  wetness = streams.states[unit.outlet].wetness()
+  limit = plant.design().max_wetness
+  if unit.kind is :stage(_) and not (wetness <= limit) {
+    fail Rejection.too_wet(unit.name, wetness, limit)
+  }
+}
+
+// The spec's rules for a design: pressures fall strictly along the turbine, no bleed or other flow
+// is negative, and no stage's exhaust is wetter than the user's limit.
+pub spec fn Balance.obeys_rules(self, plant: Plant) -> Bool {
+  states = @streams.states
+  (every at in 1..@pressures.size { @pressures[at] < @pressures[at - 1] })
+    and (every flow in @streams.flows { flow >= 0.0 })
+    and every unit in plant.units {
+      if unit.kind is :stage(_) {
+        unit.outlet < states.size and states[unit.outlet].wetness() <= plant.design().max_wetness
+      }
+    }
+}
+
+// `pressures` has one for each of the plant's levels.
+pub fn solve(plant: Plant, tables: Tables, pressures: [F64]) -> Balance {
+  claim if succeeds {
+    result.obeys_rules(plant) and identical(result.pressures, pressures)
+  }
+
+  claim if succeeds {
+    every unit in plant.units { is_balanced(result.streams, unit) }
+  }
+
+  claim if succeeds { result.efficiency > 0.0 }
+
+  check_falling(plant, pressures)
+  streams = solver.solve(plant, tables, pressures)
+  check_flows(plant, streams.flows)
+  for unit in plant.units {
+    check_wetness(plant, streams, unit)
+    check_drains(plant, streams, unit)
+    if not is_balanced(streams, unit) { fail Rejection.unbalanced(unit.name) }
+  }
+
+  energy = add_up(plant, streams)
+  efficiency = energy.electricity / energy.fuel
+  if not (efficiency > 0.0) { fail Rejection.no_power }
+  Balance { pressures, streams, energy, efficiency }
+}

@@ -1,0 +1,131 @@
+import ./plant_file
+import ./samples
+
+fn balance_of(text: Str) -> Balance {
+  plant = Plant(plant_file.read(text))
+  solve(plant, samples.tables, plant.described_pressures())
+}
+
+// The efficiency as a percentage, or why there's none.
+fn outcome(text: Str) -> Text {
+  balance = balance_of(text) catch Rejection(e) { return e.message() }
+  (100.0 * balance.efficiency).to_fixed(1)
+}
+
+const rankine = """
+  boiler b pressure=8MPa temperature=saturated
+  stage t efficiency=100%
+  condenser c pressure=8kPa
+  pump p efficiency=100%
+  limit wetness=35%
+  b -> t -> c -> p -> b
+  """
+
+const reheat = """
+  boiler b pressure=8MPa temperature=480C
+  stage hp exhaust=0.7MPa efficiency=100%
+  reheater r temperature=440C
+  stage lp efficiency=100%
+  condenser c pressure=8kPa
+  pump p efficiency=100.0%
+  limit wetness=12%
+  b -> hp -> r -> lp -> c -> p -> b
+  """
+
+const one_open_heater = """
+  boiler b pressure=8MPa temperature=480C
+  stage hp exhaust=0.7MPa efficiency=85%
+  tap t stage=hp pressure=exhaust
+  stage lp efficiency=85%
+  condenser c pressure=8kPa
+  pump p1 efficiency=100%
+  open-heater h
+  pump p2 efficiency=100%
+  limit wetness=20%
+  b -> hp -> lp -> c -> p1 -> h -> p2 -> b
+  t -> h.steam
+  """
+
+test "worked examples from textbooks have the efficiencies that are printed there" {
+  expect outcome(rankine) == "37.1"
+  expect outcome(rankine.replace("100%", "85%")) == "31.4"
+  expect outcome(reheat) == "40.3"
+  expect outcome(reheat.replace("100%", "85%")) == "35.1"
+  expect outcome(one_open_heater) == "36.9"
+  expect outcome(samples.text("reheat.plant")) == "43.1"
+}
+
+// Worked by hand from the bleeds in solver.tests, 0.1727 and 0.1313.
+test "a drain that's pumped forward has the efficiency that its heats give" {
+  heat_in = (3583.3 - 1089.8) + (1.0 - 0.1727) * (3674.9 - 3154.0)
+  heat_out = (1.0 - 0.1727 - 0.1313) * (2335.6 - 191.8)
+  balance = balance_of(samples.text("pumped-drain.plant").replace("ttd=0K", "ttd=2.9K"))
+  expect balance.efficiency.is_near(1.0 - heat_out / heat_in, 0.0002)
+}
+
+test "the boiler's losses add to the fuel, and the generator's come off the turbine's work" {
+  ideal = balance_of(rankine).energy
+  lossy = balance_of(
+    "{rankine.replace("saturated", "saturated efficiency=80%")}\ngenerator efficiency=90%"
+  )
+  expect lossy.efficiency.is_near(0.8 * (0.9 * ideal.turbine - ideal.pumps) / ideal.heat_in, 1e-12)
+}
+
+// What becomes of the textbook plant after this edit.
+fn edited(before: Str, after: Str) -> Text {
+  outcome(samples.text("reheat.plant").replace(before, after))
+}
+
+test "pressures that don't fall strictly are rejected" {
+  start = "pressures must fall strictly along the turbine, but"
+  expect edited("=2MPa", "=8MPa") == "{start} hp-tap at 8000 kPa follows boiler at 8000 kPa"
+  expect edited("=2MPa", "=7bar") == "{start} hp exhaust at 700 kPa follows hp-tap at 700 kPa"
+  expect edited("=0.3MPa", "=5kPa") == "{start} condenser at 8 kPa follows lp-tap at 5 kPa"
+}
+
+test "a negative bleed is rejected" {
+  expect edited("=0.3MPa", "=9kPa")
+    .starts_with("negative bleed: lp-tap -> deaerator.steam would carry -")
+  expect edited("7.4K", "90K").starts_with("negative bleed: hp-tap -> heater.steam would carry -")
+}
+
+test "exhaust wetter than the limit is rejected, from any stage" {
+  expect edited("12%", "6.2%") == "43.1"
+  expect edited("12%", "6.1%") == "the exhaust of lp would be 6.14% wet, and the limit is 6.10%"
+  expect edited("480C", "300C").starts_with("the exhaust of hp would be 1")
+}
+
+test "a state outside the tables stops the solve, and is named" {
+  expect edited("440C", "750C") == "outside the tables: reheater -> lp at 700 kPa and T = 750.0 C"
+  expect edited("=8kPa", "=0.5kPa")
+    .starts_with("outside the tables: lp -> condenser at 0.5 kPa and s = 7.75")
+}
+
+test "a plant that makes no electricity is rejected" {
+  expect edited("limit", "generator efficiency=0.1%\nlimit")
+    == "the pumps would use all that the generator makes"
+}
+
+test "a drain can't run to a higher pressure" {
+  crossed = samples.text("reheat.plant")
+    .replace("pump2 -> heater", "pump2 -> first -> heater")
+    .replace("heater.drain", "first.drain -> deaerator.drains\nheater.drain -> first.drains #")
+    .replace(
+      "limit",
+      "closed-heater first ttd=60K\ntap t stage=hp pressure=1.9MPa\nt -> first.steam\nlimit",
+    )
+  expect outcome(crossed) == "43.1"
+  expect outcome(
+    crossed.replace("t -> first", "hp-tap -> first").replace("hp-tap -> heater", "t -> heater")
+  ) == "heater.drain -> first.drains can't drain from 1900 up to 2000 kPa"
+}
+
+test "the balance check notices a wrong flow or state" {
+  plant = Plant(plant_file.read(samples.text("reheat.plant")))
+  right = solve(plant, samples.tables, plant.described_pressures()).streams
+  var leaking = copy right, heated = copy right
+  leaking.flows[each(0..plant.links.size)] += 1e-6
+  heated.states[plant.bleeds[0].link].point.enthalpy += 0.001
+  expect not plant.units.all(unit => is_balanced(leaking, unit))
+  expect not plant.units.all(unit => is_balanced(heated, unit))
+}
