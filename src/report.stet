@@ -1,0 +1,62 @@
+// The sections of what the command prints.
+import unicode { Align }
+import ./balance { Balance }
+import ./plant { Plant }
+import ./steam { Phase }
+import ./units
+
+fn section(title: Str, rows: [List<Text>], alignments: [Align]) -> Text {
+  lines = unicode.format_table(rows, alignments).lines().map(line => "  {line}".trim_end() + "\n")
+  "{title}\n{lines.join("")}"
+}
+
+fn phase_name(phase: Phase) -> Text {
+  match phase {
+    :subcooled => "liquid"
+    :saturated(quality) if quality == 0.0 => "saturated liquid"
+    :saturated(quality) if quality == 1.0 => "saturated vapor"
+    :saturated(quality) => "wet, x = {quality.to_fixed(4)}"
+    :superheated => "superheated"
+  }
+}
+
+pub fn states(plant: Plant, solved: Balance) -> Text {
+  var rows: List<List<Text>> = [
+    ["connection", "flow %", "p kPa", "T C", "h kJ/kg", "s kJ/kg.K", "phase"],
+  ]
+  for unit in plant.units {
+    for link in unit.side_outlets + [unit.outlet] {
+      state = solved.streams.states[link]
+      rows.push([
+        plant.links[link].label,
+        units.percent(solved.streams.flows[link], 2),
+        units.kilopascals(state.pressure),
+        state.point.temperature.to_fixed(1),
+        state.point.enthalpy.to_fixed(1),
+        state.point.entropy.to_fixed(4),
+        phase_name(state.phase),
+      ])
+    }
+  }
+
+  section("State at each connection", rows, [:left, :right, :right, :right, :right, :right])
+}
+
+pub fn energy(solved: Balance) -> Text {
+  totals = solved.energy
+  rows: List<List<Text>> = [
+    ["fuel burned", totals.fuel.to_fixed(1)],
+    ["heat into the steam", totals.heat_in.to_fixed(1)],
+    ["heat out at the condenser", totals.heat_out.to_fixed(1)],
+    ["turbine work", totals.turbine.to_fixed(1)],
+    ["generator output", totals.generator.to_fixed(1)],
+    ["pump work", totals.pumps.to_fixed(1)],
+    ["net electricity", totals.electricity.to_fixed(1)],
+  ]
+  section("Energy, in kJ for each kg from the boiler", rows, [:left, :right])
+}
+
+pub fn efficiency(solved: Balance) -> Text {
+  heat_rate = (3600.0 / solved.efficiency).to_fixed(0)
+  "Overall efficiency: {units.percent(solved.efficiency, 3)}% (heat rate {heat_rate} kJ/kWh)\n"
+}
