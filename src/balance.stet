@@ -22,6 +22,7 @@ pub type Balance {
   pub readonly energy: Energy,
   pub readonly efficiency: F64,
 }
+  claim @efficiency > 0.0
 
 // Both are for each kg from the boiler, and far below anything that's printed.
 const mass_tolerance = 1e-9
@@ -136,8 +137,6 @@ pub fn solve(plant: Plant, tables: Tables, pressures: [F64]) -> Balance {
   claim if succeeds {
     every unit in plant.units { is_balanced(result.streams, unit) }
   }
-
-  claim if succeeds { result.efficiency > 0.0 }
 
   check_falling(plant, pressures)
   streams = solver.solve(plant, tables, pressures)

@@ -1,11 +1,12 @@
-// bleed PLANT SATURATED SUPERHEATED
+// bleed [--as-described] PLANT SATURATED SUPERHEATED
 //
 // Reads the three files, solves the plant and prints the report. Only this module uses files.
 import cli
 import io
 import system
-import ./balance
+import ./balance { Balance }
 import ./mistake { Mistake }
+import ./optimizer
 import ./plant { Plant }
 import ./plant_file
 import ./rejection { Rejection }
@@ -19,6 +20,7 @@ data Options {
   plant: cli.File,        // the plant's parts and pipes
   saturated: cli.File,    // CSV with the columns p_kPa, T_C, vf, hf, hg, sf and sg
   superheated: cli.File,  // CSV with the columns p_kPa, T_C, h and s
+  as_described: Bool,     // only solve the plant at the pressures in its file
 }
 
 Options is cli.Cli {
@@ -36,6 +38,24 @@ fn load<T: Owned>(file: cli.File, parse: fn(Str) -> T fails Mistake) -> T {
   }
 }
 
+fn described_report(plant: Plant, described: Balance) -> List<Text> {
+  [
+    report.states("as described", plant, described),
+    report.energy(described),
+    report.efficiency("as described", described),
+  ]
+}
+
+fn optimized_report(plant: Plant, tables: Tables, described: Balance) -> List<Text> {
+  best = optimizer.optimize(plant, tables, described, plant.free_levels())
+  [
+    report.pressures(plant, described, best, optimizer.restraints(plant, tables, best)),
+    report.states("optimized", plant, best),
+    report.energy(best),
+    report.efficiency("as described", described) + report.efficiency("optimized", best),
+  ]
+}
+
 fn run(options: Options) -> Text {
   plant = load(options.plant, text => Plant(plant_file.read(text)))
   boiling = load(options.saturated, text => saturation.read(text))
@@ -43,11 +63,12 @@ fn run(options: Options) -> Text {
   tables = Tables { saturation: boiling, superheated: vapor }
 
   described = balance.solve(plant, tables, plant.described_pressures())
-  sections: List<Text> = [
-    report.states(plant, described),
-    report.energy(described),
-    report.efficiency(described),
-  ]
+  sections = if options.as_described or plant.bleeds.is_empty() {
+    described_report(plant, described)
+  } else {
+    optimized_report(plant, tables, described)
+  }
+
   sections.join("\n")
 }
 

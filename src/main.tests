@@ -20,8 +20,9 @@ fn with_plant(text: Str, scene: fn()) {
 
 test "the textbook plant's whole report" with scenarios {
   with_plant(textbook, () => {
-    expect run_command("plant sat sup")
+    expect run_command("--as-described plant sat sup")
       == CommandResult { stdout: report_named("as-described.txt") }
+    expect run_command("plant sat sup") == CommandResult { stdout: report_named("reheat.txt") }
   })
 }
 

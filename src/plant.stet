@@ -36,6 +36,16 @@ pub fn Plant.design(self) -> read Design { @layout.wired.design }
 
 pub fn Plant.described_pressures(self) -> List<F64> { @levels.map(level => level.described) }
 
+// The positions of the levels that the optimizer may move.
+pub fn Plant.free_levels(self) -> List<Size> {
+  var free = List<Size>()
+  for at, level in @levels {
+    if level.is_free { free.push(at) }
+  }
+
+  free
+}
+
 pub fn Plant.heater_name(self, bleed: Bleed) -> Str { @units[bleed.heater].name }
 
 fn level_of(wired: Wiring, pressures: [Level], pipe: Pipe) -> Size {

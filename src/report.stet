@@ -1,6 +1,7 @@
 // The sections of what the command prints.
 import unicode { Align }
 import ./balance { Balance }
+import ./optimizer { Restraint }
 import ./plant { Plant }
 import ./steam { Phase }
 import ./units
@@ -20,7 +21,33 @@ fn phase_name(phase: Phase) -> Text {
   }
 }
 
-pub fn states(plant: Plant, solved: Balance) -> Text {
+fn restraint_line(plant: Plant, restraint: Restraint) -> Text {
+  tap = plant.levels[restraint.level].tap else panic("only a tap makes a level free")
+  direction = if restraint.is_upward { "higher" } else { "lower" }
+  "  {tap} can't go {direction}: {restraint.reason.message()}\n"
+}
+
+pub fn pressures(plant: Plant, described: Balance, best: Balance, restraints: [Restraint]) -> Text {
+  var rows: List<List<Text>> = [
+    ["tap", "heater", "described kPa", "bleed %", "optimized kPa", "bleed %"],
+  ]
+  for bleed in plant.bleeds {
+    rows.push([
+      bleed.tap,
+      plant.heater_name(bleed),
+      units.kilopascals(described.pressures[bleed.level]),
+      units.percent(described.streams.flows[bleed.link], 2),
+      units.kilopascals(best.pressures[bleed.level]),
+      units.percent(best.streams.flows[bleed.link], 2),
+      if plant.levels[bleed.level].is_free { "" } else { "fixed" },
+    ])
+  }
+
+  section("Bleed pressures", rows, [:left, :left, :right, :right, :right, :right])
+    + restraints.map(restraint => restraint_line(plant, restraint)).join("")
+}
+
+pub fn states(title: Str, plant: Plant, solved: Balance) -> Text {
   var rows: List<List<Text>> = [
     ["connection", "flow %", "p kPa", "T C", "h kJ/kg", "s kJ/kg.K", "phase"],
   ]
@@ -39,7 +66,14 @@ pub fn states(plant: Plant, solved: Balance) -> Text {
     }
   }
 
-  section("State at each connection", rows, [:left, :right, :right, :right, :right, :right])
+  section("State at each connection, {title}", rows, [
+    :left,
+    :right,
+    :right,
+    :right,
+    :right,
+    :right,
+  ])
 }
 
 pub fn energy(solved: Balance) -> Text {
@@ -56,7 +90,7 @@ pub fn energy(solved: Balance) -> Text {
   section("Energy, in kJ for each kg from the boiler", rows, [:left, :right])
 }
 
-pub fn efficiency(solved: Balance) -> Text {
+pub fn efficiency(title: Str, solved: Balance) -> Text {
   heat_rate = (3600.0 / solved.efficiency).to_fixed(0)
-  "Overall efficiency: {units.percent(solved.efficiency, 3)}% (heat rate {heat_rate} kJ/kWh)\n"
+  "Overall efficiency, {title}: {units.percent(solved.efficiency, 3)}% (heat rate {heat_rate} kJ/kWh)\n"
 }

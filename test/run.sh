@@ -6,8 +6,11 @@ examples=$here/../examples
 
 bleed() { "$PROGRAM" "$@" "$examples/saturated.csv" "$examples/superheated.csv"; }
 
-bleed "$examples/reheat.plant" > out
+bleed --as-described "$examples/reheat.plant" > out
 diff "$here/reports/as-described.txt" out
+
+bleed "$examples/station.plant" > out
+diff "$here/reports/station.txt" out
 
 sed 's/wetness=12%/wetness=5%/' "$examples/reheat.plant" > wet.plant
 code=0

@@ -1,4 +1,4 @@
-State at each connection
+State at each connection, as described
   connection                        flow %  p kPa    T C  h kJ/kg  s kJ/kg.K  phase
   boiler -> hp                      100.00   8000  480.0   3349.4     6.6607  superheated
   hp-tap -> heater.steam             15.20   2000  274.5   2963.9     6.6607  superheated
@@ -22,4 +22,4 @@ Energy, in kJ for each kg from the boiler
   pump work                     8.5
   net electricity            1285.9
 
-Overall efficiency: 43.070% (heat rate 8358 kJ/kWh)
+Overall efficiency, as described: 43.070% (heat rate 8358 kJ/kWh)

@@ -1,0 +1,103 @@
+import ./plant_file
+import ./samples { tables }
+import ./superheated
+import ./trains { Heater }
+
+fn best_of(plant: Plant) -> Balance {
+  described = balance.solve(plant, tables, plant.described_pressures())
+  optimize(plant, tables, described, plant.free_levels())
+}
+
+fn edited(name: Str, before: Str, after: Str) -> Plant {
+  Plant(plant_file.read(samples.text("{name}.plant").replace(before, after)))
+}
+
+fn example(name: Str) -> Plant { Plant(plant_file.read(samples.text("{name}.plant"))) }
+
+// A higher reheat pressure would be more efficient, but would make the last exhaust wetter.
+fn held_by_wetness() -> Plant {
+  text = samples.text("pumped-drain.plant").replace("=4MPa", "=2MPa").replace("12%", "8%")
+  Plant(plant_file.read(text))
+}
+
+// The best efficiency of a plant with two free pressures, from trying every pair on a grid.
+fn best_on_grid(plant: Plant) -> F64 {
+  [upper, lower] = plant.free_levels() else panic("the plant has two taps")
+  var pressures = plant.described_pressures(), best = 0.0
+  for i in 0..34 {
+    for j in 0..i {
+      pressures[upper] = 11.0 * 1.24.powi(i)
+      pressures[lower] = 11.0 * 1.24.powi(j)
+      trial = balance.solve(plant, tables, pressures) catch _ { continue }
+      best = max(best, trial.efficiency)
+    }
+  }
+
+  best
+}
+
+test "no pair of pressures on a grid does better, for any two heaters" {
+  plant = trains.plant_with([each(Heater.all), each(Heater.all)])
+  expect 0.3 < best_on_grid(plant) <= best_of(plant).efficiency
+}
+
+test "nor does one with reheat, whether or not the wetness limit gets in the way" {
+  plant = match each(0..3) {
+    0 => example("reheat")
+    1 => example("pumped-drain")
+    else => held_by_wetness()
+  }
+
+  expect 0.4 < best_on_grid(plant) <= best_of(plant).efficiency
+}
+
+// The usual rule of thumb is that the best heaters share the rise in temperature equally, with the
+// boiler taking one more share.
+test "open heaters end up about evenly spaced in temperature" {
+  plant = trains.plant_with([:open, :open, :open])
+  boiling = best_of(plant).pressures.filter_map(pressure => tables.saturation.at(pressure))
+  share = (boiling[0].liquid.temperature - boiling[4].liquid.temperature) / 4.0
+  for at in 0..4 {
+    rise = boiling[at].liquid.temperature - boiling[at + 1].liquid.temperature
+    expect rise.is_near(share, 0.25 * share)
+  }
+}
+
+test "a poor first guess ends at the same pressures as a good one" {
+  poor = edited("reheat", "=2MPa", each("=5MPa", "=701kPa"))
+  expect best_of(poor).pressures == [8000.0, 1230.0, 700.0, 178.1, 8.0]
+}
+
+test "a fixed tap stays where it is" {
+  best = best_of(edited("reheat", "=2MPa", "=2.00001MPa fixed"))
+  expect best.pressures[1] == 2000.01 and best.pressures[3] != 300.0
+}
+
+fn restraints_of(plant: Plant) -> List<Text> {
+  restraints(plant, tables, best_of(plant)).map(restraint => {
+    "{plant.levels[restraint.level].label} {restraint.is_upward}: {restraint.reason.message()}"
+  })
+}
+
+test "a pressure that's held back by a rule says which" {
+  expect restraints_of(example("reheat")).is_empty()
+  expect restraints_of(held_by_wetness())
+    == ["hp exhaust true: the exhaust of lp would be 8.01% wet, and the limit is 8.00%"]
+}
+
+test "a search that runs into the edge of the tables stops there, and names the state" {
+  rows = samples.text("superheated.csv")
+    .lines()
+    .filter(line => not (line.cut(',').0.to_int() is some(pressure) and pressure < 200))
+  short = Tables { ..tables, superheated: superheated.read(rows.join("\n"), tables.saturation) }
+  plant = example("reheat")
+  best = optimize(
+    plant,
+    short,
+    balance.solve(plant, short, plant.described_pressures()),
+    plant.free_levels(),
+  )
+  expect best.pressures[3] == 200.0
+  expect restraints(plant, short, best).map(restraint => restraint.reason.message())
+    == ["outside the tables: lp-tap -> deaerator.steam at 199.6 kPa and s = 7.7585 kJ/kg.K"]
+}
