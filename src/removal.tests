@@ -1,0 +1,58 @@
+import ./balance
+import ./plant_file
+import ./samples
+import ./trains { Heater }
+
+fn plant_of(text: Str) -> Plant { Plant(plant_file.read(text)) }
+
+fn efficiency(plant: Plant) -> F64 {
+  balance.solve(plant, samples.tables, plant.described_pressures()).efficiency
+}
+
+// The connections from the condenser on, other than those from taps.
+fn feed_side(plant: Plant) -> Text {
+  plant.links
+    .filter(link => not link.label.ends_with(".steam"))[5..]
+    .map(link => link.label)
+    .join(", ")
+}
+
+const station = samples.text("station.plant")
+
+test "a drain runs on past heaters that are gone, and the later of two pumps is kept" {
+  expect feed_side(with_only(plant_of(station), ["h3", "h7"]))
+    == "condenser -> feed-pump, feed-pump -> h3, h3 -> h7, h7 -> boiler, "
+      + "h7.drain -> h3.drains, h3.drain -> condenser.drains"
+}
+
+test "an open heater that's gone still lets in a pumped drain" {
+  plant = plant_of(station.replace("mixer.drains", "deaerator.drains"))
+  expect feed_side(with_only(plant, ["h2"]))
+    == "condenser -> feed-pump, feed-pump -> h2, h2 -> deaerator, deaerator -> boiler, "
+      + "h2.drain -> drain-pump, drain-pump -> deaerator.drains"
+}
+
+test "with no heaters, the textbook plant is the textbook's plain reheat cycle" {
+  expect efficiency(with_only(plant_of(samples.text("reheat.plant")), [])).is_near(0.403, 0.0005)
+}
+
+test "taking out the lowest heaters is the same as never describing them" {
+  train = [each(Heater.all), each(Heater.all), each(Heater.all)]
+  count = each(0..=3)
+  shortened = with_only(trains.plant_with(train), List.filled_by(count, at => "h{at}"))
+  expect efficiency(shortened).is_near(efficiency(trains.plant_with(train[..count])), 1e-12)
+}
+
+test "any choice of the station's heaters makes a well-formed plant" {
+  plant = plant_of(station)
+  heaters = plant.bleeds.map(bleed => copy plant.heater_name(bleed))
+  for choice in 0..128 {
+    var kept = List<Text>()
+    for at, heater in heaters {
+      if ((choice >> at) & 1) == 1 { kept.push(heater) }
+    }
+
+    smaller = with_only(plant, kept)
+    expect smaller.bleeds.map(bleed => copy smaller.heater_name(bleed)) == kept
+  }
+}
