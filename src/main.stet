@@ -14,6 +14,7 @@ import ./report
 import ./saturation
 import ./steam { Tables }
 import ./superheated
+import ./worth
 
 // Balances a steam power cycle, and finds the bleed pressures that get the most from the fuel.
 data Options {
@@ -53,6 +54,7 @@ fn optimized_report(plant: Plant, tables: Tables, described: Balance) -> List<Te
     report.states("optimized", plant, best),
     report.energy(best),
     report.efficiency("as described", described) + report.efficiency("optimized", best),
+    report.heater_worth(worth.study(plant, tables, best)),
   ]
 }
 

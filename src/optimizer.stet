@@ -29,6 +29,10 @@ fn moved(pressures: [F64], levels: [Size], step: F64) -> List<F64> {
   trial
 }
 
+fn attempt(plant: Plant, tables: Tables, pressures: [F64]) -> Balance? {
+  balance.solve(plant, tables, pressures) catch _ { none }
+}
+
 // If the earlier design obeyed the rules, then so does the later one, and it's at least as
 // efficient.
 spec fn is_no_worse(plant: Plant, later: Balance, earlier: Balance) -> Bool {
@@ -46,7 +50,7 @@ fn slide(plant: Plant, tables: Tables, edit best: Balance, levels: [Size], step:
     loop {
       pressures = moved(best.pressures, levels, direction)
       if pressures == best.pressures { break }
-      trial = balance.solve(plant, tables, pressures) catch _ { break }
+      trial = attempt(plant, tables, pressures) else break
       if not (trial.efficiency > best.efficiency) { break }
       best = trial
       has_moved = true
@@ -87,6 +91,23 @@ pub fn optimize(plant: Plant, tables: Tables, take start: Balance, free: [Size])
   }
 
   best
+}
+
+// Finds a design to start from: the one at these pressures, or else the nearest that's acceptable
+// with one of them moved, by up to a factor of e^8.
+pub fn acceptable_near(plant: Plant, tables: Tables, pressures: [F64], free: [Size]) -> Balance? {
+  claim if result is some(found) { found.obeys_rules(plant) }
+
+  if attempt(plant, tables, pressures) is some(found) { return found }
+  for sixteenths in 1..=128 {
+    for level in free {
+      for step in [F64(sixteenths) / 16.0, -F64(sixteenths) / 16.0] {
+        if attempt(plant, tables, moved(pressures, [level], step)) is some(found) { return found }
+      }
+    }
+  }
+
+  none
 }
 
 // Why a pressure couldn't be tried a little further in one direction.

@@ -71,7 +71,7 @@ pub fn with_only(plant: Plant, kept: [Text]) -> Plant {
     }
   }
 
-  Plant(Design { ..plant.design(), parts, pipes }) catch e {
+  Plant(Design { ..plant.design(), parts, pipes }) catch _ {
     panic("taking heaters out leaves a well-formed plant")
   }
 }

@@ -5,6 +5,7 @@ import ./optimizer { Restraint }
 import ./plant { Plant }
 import ./steam { Phase }
 import ./units
+import ./worth { Study }
 
 fn section(title: Str, rows: [List<Text>], alignments: [Align]) -> Text {
   lines = unicode.format_table(rows, alignments).lines().map(line => "  {line}".trim_end() + "\n")
@@ -93,4 +94,26 @@ pub fn energy(solved: Balance) -> Text {
 pub fn efficiency(title: Str, solved: Balance) -> Text {
   heat_rate = (3600.0 / solved.efficiency).to_fixed(0)
   "Overall efficiency, {title}: {units.percent(solved.efficiency, 3)}% (heat rate {heat_rate} kJ/kWh)\n"
+}
+
+fn worth_row(count: Int, heater: Str, before: F64?, after: F64?) -> List<Text> {
+  now = after else return ["{count}", heater, "rejected"]
+  row: List<Text> = ["{count}", heater, units.percent(now, 3)]
+  earlier = before else return row
+  row + [units.percent(now - earlier, 3), units.percent(1.0 - earlier / now, 2)]
+}
+
+pub fn heater_worth(study: Study) -> Text {
+  var rows: List<List<Text>> = [
+    ["heaters", "added", "efficiency %", "points gained", "fuel saved %"],
+    worth_row(0, "", none, study.without_heaters),
+  ]
+  var before = study.without_heaters
+  for at, addition in study.additions {
+    rows.push(worth_row(at + 1, addition.heater, before, addition.efficiency))
+    before = addition.efficiency
+  }
+
+  title = "What each additional heater is worth, with the pressures optimized again for each"
+  section(title, rows, [:right, :left, :right, :right, :right])
 }

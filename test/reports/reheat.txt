@@ -29,3 +29,9 @@ Energy, in kJ for each kg from the boiler
 
 Overall efficiency, as described: 43.070% (heat rate 8358 kJ/kWh)
 Overall efficiency, optimized: 43.159% (heat rate 8341 kJ/kWh)
+
+What each additional heater is worth, with the pressures optimized again for each
+  heaters  added      efficiency %  points gained  fuel saved %
+        0                   40.330
+        1  deaerator        42.304          1.974          4.67
+        2  heater           43.159          0.855          1.98

@@ -53,3 +53,14 @@ Energy, in kJ for each kg from the boiler
 
 Overall efficiency, as described: 40.351% (heat rate 8922 kJ/kWh)
 Overall efficiency, optimized: 40.751% (heat rate 8834 kJ/kWh)
+
+What each additional heater is worth, with the pressures optimized again for each
+  heaters  added      efficiency %  points gained  fuel saved %
+        0                   35.958
+        1  deaerator        38.436          2.478          6.45
+        2  h7               39.442          1.006          2.55
+        3  h2               40.041          0.599          1.49
+        4  h6               40.342          0.301          0.75
+        5  h3               40.540          0.198          0.49
+        6  h1               40.663          0.124          0.30
+        7  h4               40.751          0.088          0.22

@@ -1,0 +1,62 @@
+import ./plant_file
+import ./report
+import ./samples { tables }
+import ./trains
+
+fn best_of(plant: Plant) -> Balance {
+  described = balance.solve(plant, tables, plant.described_pressures())
+  optimizer.optimize(plant, tables, described, plant.free_levels())
+}
+
+fn efficiencies(plant: Plant) -> List<F64> {
+  found = study(plant, tables, best_of(plant))
+  all = [found.without_heaters] + found.additions.map(addition => addition.efficiency)
+  all.map(efficiency => efficiency else panic("each of these has an acceptable design"))
+}
+
+test "each row is what a plant described with that many heaters would reach" {
+  found = efficiencies(trains.plant_with([:open, :open, :open]))
+  for count in 0..=3 {
+    expect found[count].is_near(
+      best_of(trains.plant_with(List.filled(count, :open))).efficiency,
+      1e-6,
+    )
+  }
+
+  // Each heater gains something, and less than the one before.
+  expect found[1] - found[0] > found[2] - found[1] > found[3] - found[2] > 0.0
+}
+
+test "the heater that gains the most is added first" {
+  plant = trains.plant_with([:drains_to_condenser, :open, :drains_to_condenser])
+  expect study(plant, tables, best_of(plant)).additions[0].heater == "h1"
+}
+
+test "a better reheat pressure isn't put down to a heater" {
+  text = samples.text("pumped-drain.plant")
+  from_low = efficiencies(Plant(plant_file.read(text.replace("=4MPa", "=1MPa"))))
+  from_high = efficiencies(Plant(plant_file.read(text)))
+  for count in 0..=2 { expect from_low[count].is_near(from_high[count], 1e-6) }
+}
+
+// Without the open heater, the top heater's drain is more than the bottom one can take.
+test "a smaller plant that's rejected at the whole plant's pressures is moved until it's acceptable" {
+  plant = trains.plant_with([:drains_back, :open, :open, :open, :drains_back])
+  described = balance.solve(plant, tables, plant.described_pressures())
+  smaller = removal.with_only(plant, ["h0", "h4"])
+  expect balance.solve(smaller, tables, smaller.described_pressures()) fails :negative_flow(_, _)
+  expect best_with(plant, tables, described, ["h0", "h4"]) is some(found)
+    and found.is_near(best_of(trains.plant_with([:drains_back, :drains_back])).efficiency, 1e-6)
+}
+
+test "a row with no acceptable design says so, and the next has no gain to show" {
+  additions = [
+    Addition { heater: "a", efficiency: 0.4 },
+    Addition { heater: "b", efficiency: none },
+    Addition { heater: "c", efficiency: 0.45 },
+  ]
+  rows = report.heater_worth(Study { without_heaters: 0.3, additions })
+    .lines()[2..]
+    .map(line => line.words().list().join(" "))
+  expect rows == ["0 30.000", "1 a 40.000 10.000 25.00", "2 b rejected", "3 c 45.000"]
+}
