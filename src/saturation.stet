@@ -9,7 +9,7 @@ pub data Saturation { pressure: F64, liquid: Point, vapor: Point, liquid_volume:
 pub type SaturationTable { rows: List<Saturation> }
 
 fn read_row(row: sheet.Row) -> Saturation {
-  temperature = row.number("T_C")
+  temperature = row.temperature()
   liquid = Point { temperature, enthalpy: row.number("hf"), entropy: row.number("sf") }
   vapor = Point { temperature, enthalpy: row.number("hg"), entropy: row.number("sg") }
   if vapor.enthalpy < liquid.enthalpy or vapor.entropy < liquid.entropy {

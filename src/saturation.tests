@@ -35,6 +35,7 @@ test "a damaged table is refused, with its line" {
     == "0: there should be one column of pressures: p_kPa, p_bar or p_MPa"
   expect complaint("p_bar,T_C\n1,2") == "0: there's no column hf"
   expect complaint("p_bar,T_C\n1,hot") == "2: T_C should be a number, but is 'hot'"
+  expect complaint("p_bar,T_C\n1,-1e308") == "2: T_C is below absolute zero"
   expect complaint("p_bar,T_C\n0,1") == "2: the pressure should be above zero"
   expect complaint("p_bar,T_C\n1").starts_with("2: ")
   expect complaint("{header}{at_1_bar}{at_1_bar}") == "3: there's already a row for 100 kPa"

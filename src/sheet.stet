@@ -14,6 +14,12 @@ pub fn Row.number(self, column: Str) -> F64 {
   cell.to_float() else fail mistake.on_line(@line, "{column} should be a number, but is '{cell}'")
 }
 
+pub fn Row.temperature(self) -> F64 {
+  temperature = @number("T_C")
+  if temperature < -273.15 { fail mistake.on_line(@line, "T_C is below absolute zero") }
+  temperature
+}
+
 fn pressure_column(unit: PressureUnit) -> Text { "p_{unit.symbol}" }
 
 fn pressure_unit(columns: [Text]) -> PressureUnit {

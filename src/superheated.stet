@@ -20,7 +20,7 @@ pub type SuperheatedTable { isobars: List<Isobar>, ladders: List<List<Rung>> }
 fn is_marked_saturated(row: sheet.Row) -> Bool { row.text("T_C").lower_ascii().starts_with("sat") }
 
 fn read_point(row: sheet.Row) -> Point {
-  Point { temperature: row.number("T_C"), enthalpy: row.number("h"), entropy: row.number("s") }
+  Point { temperature: row.temperature(), enthalpy: row.number("h"), entropy: row.number("s") }
 }
 
 fn read_isobar(rows: [sheet.Row], saturated: SaturationTable) -> Isobar {
