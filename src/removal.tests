@@ -56,3 +56,36 @@ test "any choice of the station's heaters makes a well-formed plant" {
     expect smaller.bleeds.map(bleed => copy smaller.heater_name(bleed)) == kept
   }
 }
+
+// Swapping where two pipes end leaves no loose ends, so it reaches the later checks.
+test "a plant with two pipes crossed is refused, or else balances with any heater taken out" {
+  set_time_limit(120s)
+  original = plant_file.read(station)
+  var accepted = 0
+  for first, one in original.pipes {
+    for second, other in original.pipes[..first] {
+      var crossed = copy original
+      crossed.pipes[first] = Pipe { ..one, to: other.to, inlet: other.inlet }
+      crossed.pipes[second] = Pipe { ..other, to: one.to, inlet: one.inlet }
+      plant = Plant(crossed) catch _ { continue }
+      heaters = plant.bleeds.map(bleed => copy plant.heater_name(bleed))
+      for gone in copy heaters + ["none"] {
+        smaller = with_only(plant, heaters.filter(heater => heater != gone))
+        solved = balance.solve(
+          smaller,
+          samples.tables,
+          smaller.described_pressures(),
+        ) catch reason {
+          expect reason is not :unbalanced(_)
+          continue
+        }
+
+        energy = solved.energy
+        expect (energy.heat_in + energy.pumps).is_near(energy.turbine + energy.heat_out, 1e-6)
+        accepted += 1
+      }
+    }
+  }
+
+  expect accepted > 0
+}

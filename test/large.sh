@@ -1,0 +1,36 @@
+#!/bin/sh
+# Runs a plant with more heaters than any power station has, from a poor first guess. Every third
+# heater is open, and the others drain back. Set HEATERS to try another number.
+set -eu
+examples=$(dirname "$0")/../examples
+heaters=${HEATERS:-12}
+
+awk -v heaters="$heaters" 'BEGIN {
+  print "boiler boiler pressure=25MPa temperature=600C"
+  print "stage turbine efficiency=88%"
+  print "condenser h0 pressure=5kPa"
+  print "pump pump efficiency=80%"
+  print "limit wetness=25%"
+  for (i = heaters; i >= 1; i--) {
+    printf "tap t%d stage=turbine pressure=%dkPa\nt%d -> h%d.steam\n", i, 2000 * (i / heaters) ^ 2 + 50, i, i
+    if (i % 3 == 0) {
+      printf "open-heater h%d\npump p%d efficiency=80%%\n", i, i
+      feed_line = "h" i " -> p" i " -> " feed_line
+    } else {
+      printf "closed-heater h%d ttd=2K dca=5K\nh%d.drain -> h%d.drains\n", i, i, i - 1
+      feed_line = "h" i " -> " feed_line
+    }
+  }
+  print "boiler -> turbine -> h0 -> pump -> " feed_line "boiler"
+}' > large.plant
+
+"$PROGRAM" large.plant "$examples/saturated.csv" "$examples/superheated.csv" > out
+
+# The optimized pressures fall strictly, and no bleed is negative.
+awk -v heaters="$heaters" '/^  t[0-9]+ +h/ {
+  if ((taps++ && $5 >= last) || $6 < 0) exit 1
+  last = $5
+} END { if (taps != heaters) exit 1 }' out
+
+# There is a row for each number of heaters, and each heater gains something.
+awk -v heaters="$heaters" '/^ +[0-9]+ +h/ && $4 > 0 { rows++ } END { exit rows != heaters }' out
