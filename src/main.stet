@@ -40,6 +40,8 @@ fn load<T: Owned>(file: cli.File, parse: fn(Str) -> T fails Mistake) -> T {
 }
 
 fn described_report(plant: Plant, described: Balance) -> List<Text> {
+  proved require described.obeys_rules(plant)
+
   [
     report.states("as described", plant, described),
     report.energy(described),
@@ -48,6 +50,8 @@ fn described_report(plant: Plant, described: Balance) -> List<Text> {
 }
 
 fn optimized_report(plant: Plant, tables: Tables, described: Balance) -> List<Text> {
+  proved require described.obeys_rules(plant)
+
   best = optimizer.optimize(plant, tables, described, plant.free_levels())
   [
     report.pressures(plant, described, best, optimizer.restraints(plant, tables, best)),
