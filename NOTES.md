@@ -16,3 +16,26 @@
 4. No property is guessed from beyond my tables. A state outside them stops the solve and is named.
 5. In what I'm shown, mass and energy balance at every part.
 6. The optimized design is never worse than the one that I described.
+
+## Other rules that a user would notice
+- There's one loop, with one boiler and one condenser. Nothing runs in parallel, and a tap feeds one
+  heater. Pumps go only after the condenser, after an open heater or on a drain.
+- Nothing loses pressure, except across the trap at a `.drains` inlet. A connection's state is the
+  one at its outlet, before any trap.
+- A `.drains` inlet takes any number of pipes. Every other inlet takes exactly one.
+- A stage's efficiency applies from its inlet to each tap, so a tap doesn't change its exhaust.
+- A stage's exhaust has at most one tap, and the last stage's has none.
+- The condenser and open heaters deliver saturated liquid. So does a closed heater's drain, if it
+  has no `dca` or the `dca` would leave it hotter than that. A `ttd` can't be negative.
+- A design is also rejected if the boiler makes no steam, a reheater wouldn't heat, feedwater would
+  boil, a pump would lower the pressure, a drain would run to a higher one, or no electricity is left.
+- Optimized pressures have four significant digits, and give the same result if they're put back in
+  the plant file. One that's within 0.2% of a rejection is reported, with the reason.
+- A plant with no heaters gets the `--as-described` report.
+- The table of worth adds whichever heater gains the most next, so a row isn't always the best set
+  of that size. A row for which no acceptable design is found says "rejected".
+- In that table, a missing heater's tap, drain pump and mixer go with it, and drains run on to the
+  next heater back. Where an open heater is missing, the pump after it does the work of both. An
+  exhaust that the optimizer may move stays free in every row.
+- A superheated row whose T_C is "sat", or within 1 K of boiling, gives way to the saturation table.
+  Between two isobars, only the temperatures that both reach are inside the tables.
