@@ -66,3 +66,45 @@ pub fn Kind.has_inlet(self, inlet: Inlet) -> Bool {
     :drains => @is_heater() or self is :condenser(_) | :mixer
   }
 }
+
+// Whether the student left the pressure at this part's outlet to the optimizer. That's so for a tap
+// that isn't fixed, and for the exhaust that such a tap bleeds from.
+pub spec fn Design.frees(self, name: Str) -> Bool {
+  any part in @parts {
+    part.kind is :tap(tap)
+      and not tap.is_fixed
+      and name == if tap.pressure is none { tap.stage } else { part.name }
+  }
+}
+
+// Whether this is the pressure that the student wrote for this part's outlet.
+pub spec fn Design.gives(self, name: Str, pressure: F64) -> Bool {
+  any part in @parts {
+    part.name == name and match part.kind {
+      :boiler(boiler) => identical(pressure, boiler.pressure)
+      :tap(tap) => tap.pressure is some(written) and identical(pressure, written)
+      :stage(stage) => match stage.exhaust {
+        some(written) => identical(pressure, written)
+        none => any other in @parts {
+          other.kind is :condenser(written) and identical(pressure, written)
+        }
+      }
+      else => false
+    }
+  }
+}
+
+// Whether a design that's shown to the student may have this pressure at this part's outlet.
+pub spec fn Design.allows(self, name: Str, pressure: F64) -> Bool {
+  @frees(name) or @gives(name, pressure)
+}
+
+pub spec fn Design.has_unique_names(self) -> Bool {
+  every at, part in @parts {
+    every earlier in 0..at { @parts[earlier].name != part.name }
+  }
+}
+
+pub spec fn Design.has_part(self, part: Part) -> Bool {
+  any other in @parts { identical(other, part) }
+}

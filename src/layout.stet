@@ -20,6 +20,10 @@ fn expected_after(from: Kind, to: Kind) -> Str? {
 // The parts that the water goes around, in order from the boiler. The walk ends, since no main
 // inlet has two pipes and so the boiler is the first part that it can come back to.
 fn main_loop(wired: Wiring) -> List<Part> {
+  claim if succeeds {
+    every part in result { wired.design.has_part(part) }
+  }
+
   [boiler] = wired.design.parts.filter(part => part.kind is :boiler(_))
     else fail mistake.in_file("there should be exactly one boiler")
   var parts: List<Part> = [boiler]
@@ -42,6 +46,7 @@ fn main_loop(wired: Wiring) -> List<Part> {
 
 // The parts of the main loop, and the checked wiring that they came from.
 pub type Layout { pub readonly wired: Wiring, pub readonly around: List<Part> }
+  claim every part in @around { @wired.design.has_part(part) }
 
 // Where a part is on the main loop, or none for a tap or a drain pump.
 pub fn Layout.position(self, name: Str) -> Size? { @around.find_where(part => part.name == name) }
@@ -97,6 +102,8 @@ fn Layout.is_drain_pump(self, name: Str) -> Bool {
 }
 
 pub fn Layout.new(take wired: Wiring) -> Layout {
+  claim if succeeds { identical(result.wired, old wired) }
+
   around = main_loop(wired)
   layout = Layout { wired, around }
   for part in layout.wired.design.parts {

@@ -1,6 +1,6 @@
 // The pressures along the turbine. With no losses in pipes or heaters, every connection in the
 // plant is at one of them.
-import ./design { Part, Stage, Tap }
+import ./design { Design, Part, Stage, Tap }
 import ./layout { Layout }
 import ./mistake
 
@@ -8,7 +8,20 @@ import ./mistake
 // it.
 pub data Level { owner: Text, label: Text, described: F64, tap: Text?, is_free: Bool }
 
+// A level starts at the pressure that the student wrote, and is only free if they left it free.
+pub spec fn Level.follows(self, design: Design) -> Bool {
+  design.gives(@owner, @described) and if @is_free { design.frees(@owner) }
+}
+
+spec fn are_taps_of(design: Design, stage: Str, taps: [(Part, Tap)]) -> Bool {
+  every (part, tap) in taps {
+    design.has_part(part) and part.kind is :tap(own) and identical(own, tap) and tap.stage == stage
+  }
+}
+
 fn taps_of(layout: Layout, stage: Str) -> List<(Part, Tap)> {
+  claim are_taps_of(layout.wired.design, stage, result)
+
   layout.wired.design.parts.filter_map(part => {
     if part.kind is :tap(tap) and tap.stage == stage { (part, tap) } else { none }
   })
@@ -49,6 +62,10 @@ fn exhaust_level(part: Part, stage: Stage, next: Part, taps: [(Part, Tap)]) -> L
 
 // From the boiler to the condenser. The taps inside a stage are in the order that they're listed.
 pub fn along_turbine(layout: Layout) -> List<Level> {
+  claim if succeeds {
+    every level in result { level.follows(layout.wired.design) }
+  }
+
   var levels = List<Level>()
   for position, part in layout.around {
     if part.kind is :boiler(boiler) {

@@ -41,6 +41,7 @@ fn load<T: Owned>(file: cli.File, parse: fn(Str) -> T fails Mistake) -> T {
 
 fn described_report(plant: Plant, described: Balance) -> List<Text> {
   proved require described.obeys_rules(plant)
+  proved require plant.is_as_described(described.pressures)
 
   [
     report.states("as described", plant, described),
@@ -51,6 +52,7 @@ fn described_report(plant: Plant, described: Balance) -> List<Text> {
 
 fn optimized_report(plant: Plant, tables: Tables, described: Balance) -> List<Text> {
   proved require described.obeys_rules(plant)
+  proved require plant.is_as_described(described.pressures)
 
   best = optimizer.optimize(plant, tables, described, plant.free_levels())
   [

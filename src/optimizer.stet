@@ -23,7 +23,15 @@ fn scaled(pressure: F64, step: F64) -> F64 {
   F64.from_decimal(digits, exponent - 3)
 }
 
+// Whether the two have the same pressures, apart from those at the levels in `free`.
+pub spec fn differs_only_at(free: [Size], later: [F64], earlier: [F64]) -> Bool {
+  later.size == earlier.size
+    and every level, pressure in later { free.has(level) or identical(pressure, earlier[level]) }
+}
+
 fn moved(pressures: [F64], levels: [Size], step: F64) -> List<F64> {
+  claim differs_only_at(levels, result, pressures)
+
   var trial = copy pressures
   for level in levels { trial[level] = scaled(trial[level], step) }
   trial
@@ -44,6 +52,7 @@ spec fn is_no_worse(plant: Plant, later: Balance, earlier: Balance) -> Bool {
 // Moves these levels together, up or down, for as long as that helps. Returns whether it did.
 fn slide(plant: Plant, tables: Tables, edit best: Balance, levels: [Size], step: F64) -> Bool {
   claim is_no_worse(plant, best, old best)
+  claim differs_only_at(levels, best.pressures, old best.pressures)
 
   var has_moved = false
   for direction in [step, -step] {
@@ -66,6 +75,7 @@ fn slide(plant: Plant, tables: Tables, edit best: Balance, levels: [Size], step:
 // each other, and spreads a long train much sooner than moving its taps in turn.
 fn sweep(plant: Plant, tables: Tables, edit best: Balance, free: [Size], step: F64) -> Bool {
   claim is_no_worse(plant, best, old best)
+  claim differs_only_at(free, best.pressures, old best.pressures)
 
   var has_moved = false
   for length in 1..=free.size {
@@ -81,6 +91,7 @@ fn sweep(plant: Plant, tables: Tables, edit best: Balance, free: [Size], step: F
 // in the end, since each move is a gain and there are only so many pressures of four digits.
 pub fn optimize(plant: Plant, tables: Tables, take start: Balance, free: [Size]) -> Balance {
   claim is_no_worse(plant, result, old start)
+  claim differs_only_at(free, result.pressures, old start.pressures)
 
   var best = start, has_moved = true
   while has_moved {
@@ -97,6 +108,7 @@ pub fn optimize(plant: Plant, tables: Tables, take start: Balance, free: [Size])
 // with one of them moved, by up to a factor of e^8.
 pub fn acceptable_near(plant: Plant, tables: Tables, pressures: [F64], free: [Size]) -> Balance? {
   claim if result is some(found) { found.obeys_rules(plant) }
+  claim if result is some(found) { differs_only_at(free, found.pressures, pressures) }
 
   if attempt(plant, tables, pressures) is some(found) { return found }
   for sixteenths in 1..=128 {

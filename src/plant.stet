@@ -31,13 +31,31 @@ pub type Plant {
   pub readonly units: List<Unit>,
   pub readonly bleeds: List<Bleed>,
 }
+  claim every level in @levels { level.follows(@layout.wired.design) }
 
 pub fn Plant.design(self) -> read Design { @layout.wired.design }
+
+// Whether these pressures leave the boiler, the condenser, each fixed tap and each untapped exhaust
+// as they're written in `described`, which may have more heaters than this plant.
+pub spec fn Plant.keeps_to(self, described: Design, pressures: [F64]) -> Bool {
+  pressures.size == @levels.size
+    and every at, level in @levels { described.allows(level.owner, pressures[at]) }
+}
+
+pub spec fn Plant.is_as_described(self, pressures: [F64]) -> Bool {
+  pressures.size == @levels.size
+    and every at, level in @levels { identical(pressures[at], level.described) }
+}
 
 pub fn Plant.described_pressures(self) -> List<F64> { @levels.map(level => level.described) }
 
 // The positions of the levels that the optimizer may move.
 pub fn Plant.free_levels(self) -> List<Size> {
+  claim every at in result { at < @levels.size and @levels[at].is_free }
+  claim every at, level in @levels {
+    if level.is_free { result.has(at) }
+  }
+
   var free = List<Size>()
   for at, level in @levels {
     if level.is_free { free.push(at) }
@@ -118,6 +136,8 @@ fn shares_of(layout: Layout, tap: Str) -> List<F64> {
 }
 
 pub fn Plant.new(take described: Design) -> Plant {
+  claim if succeeds { identical(result.design(), old described) }
+
   layout = Layout(Wiring(described))
   wired = layout.wired
   pressures = levels.along_turbine(layout)

@@ -4,6 +4,8 @@ import ./mistake
 
 // Only this module can make one, so whatever takes a Wiring has a design with no loose ends.
 pub type Wiring { pub readonly design: Design }
+  // No two parts have the same name.
+  claim @design.has_unique_names()
   // One pipe leaves each outlet, and none leaves an outlet that a part doesn't have.
   claim every part in @design.parts {
     every outlet in Outlet.all {
@@ -17,6 +19,8 @@ pub type Wiring { pub readonly design: Design }
   }
 
 fn check_names(plant: Design) {
+  claim if succeeds { plant.has_unique_names() }
+
   for at, part in plant.parts {
     if plant.parts[..at].any(earlier => earlier.name == part.name) {
       fail mistake.on_line(part.line, "there's already a part named {part.name}")
@@ -59,6 +63,8 @@ fn check_inlet(pipes: [Pipe], part: Part, inlet: Inlet) {
 }
 
 pub fn Wiring.new(take plant: Design) -> Wiring {
+  claim if succeeds { identical(result.design, old plant) }
+
   check_names(plant)
   for pipe in plant.pipes { check_end(plant.parts, pipe) }
   for part in plant.parts {
