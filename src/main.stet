@@ -60,7 +60,7 @@ fn optimized_report(plant: Plant, tables: Tables, described: Balance) -> List<Te
     report.states("optimized", plant, best),
     report.energy(best),
     report.efficiency("as described", described) + report.efficiency("optimized", best),
-    report.heater_worth(worth.study(plant, tables, best)),
+    report.heater_worth(plant, worth.study(plant, tables, best)),
   ]
 }
 

@@ -43,6 +43,8 @@ fn redirected(layout: Layout, kept: [Text], drain: Pipe) -> Pipe {
 
 // The same plant with only the heaters in `kept`. The others' taps, pumps and mixers go with them.
 pub fn with_only(plant: Plant, kept: [Text]) -> Plant {
+  claim identical(result.design().max_wetness, plant.design().max_wetness)
+
   layout = plant.layout
   wired = layout.wired
   var parts = shortened_loop(layout, kept), pipes = List<Pipe>()

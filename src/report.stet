@@ -110,17 +110,26 @@ fn worth_row(count: Int, heater: Str, before: F64?, after: F64?) -> List<Text> {
   row + [units.percent(now - earlier, 3), units.percent(1.0 - earlier / now, 2)]
 }
 
-pub fn heater_worth(study: Study) -> Text {
+fn worth_table(without_heaters: F64?, additions: [(Text, F64?)]) -> Text {
   var rows: List<List<Text>> = [
     ["heaters", "added", "efficiency %", "points gained", "fuel saved %"],
-    worth_row(0, "", none, study.without_heaters),
+    worth_row(0, "", none, without_heaters),
   ]
-  var before = study.without_heaters
-  for at, addition in study.additions {
-    rows.push(worth_row(at + 1, addition.heater, before, addition.efficiency))
-    before = addition.efficiency
+  var before = without_heaters
+  for at, (heater, after) in additions {
+    rows.push(worth_row(at + 1, heater, before, after))
+    before = after
   }
 
   title = "What each additional heater is worth, with the pressures optimized again for each"
   section(title, rows, [:right, :left, :right, :right, :right])
+}
+
+pub fn heater_worth(plant: Plant, study: Study) -> Text {
+  proved require study.obeys_rules(plant.design())
+
+  worth_table(
+    study.without_heaters?.best.efficiency,
+    study.additions.map(addition => (copy addition.heater, addition.cycle?.best.efficiency)),
+  )
 }

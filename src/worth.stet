@@ -1,19 +1,40 @@
 // What each additional heater is worth. Starting from none, it adds whichever heater gains the
 // most, and optimizes the pressures again each time.
 import ./balance { Balance }
+import ./design { Design }
 import ./optimizer
 import ./plant { Plant }
 import ./removal
 import ./steam { Tables }
 
-// The efficiency with this heater and those before it, or none if no acceptable design was found.
-pub data Addition { heater: Text, efficiency: F64? }
+// The design behind a row of the table: a plant with some of the heaters, at its best pressures.
+pub data Cycle { plant: Plant, best: Balance }
 
-pub data Study { without_heaters: F64?, additions: List<Addition> }
+// The design with this heater and those before it, or none if no acceptable one was found.
+pub data Addition { heater: Text, cycle: Cycle? }
 
-// The best efficiency with only these heaters. An exhaust whose tap is gone stays free to move, or
-// the gain from a better reheat pressure would be put down to that tap's heater.
-fn best_with(plant: Plant, tables: Tables, best: Balance, kept: [Text]) -> F64? {
+pub data Study { without_heaters: Cycle?, additions: List<Addition> }
+
+// A row's design obeys the rules, with the student's own limit and the pressures that they fixed.
+spec fn is_fair(row: Cycle?, described: Design) -> Bool {
+  if row is some(cycle) {
+    cycle.best.obeys_rules(cycle.plant)
+      and identical(cycle.plant.design().max_wetness, described.max_wetness)
+      and cycle.plant.keeps_to(described, cycle.best.pressures)
+  }
+}
+
+pub spec fn Study.obeys_rules(self, described: Design) -> Bool {
+  is_fair(@without_heaters, described)
+    and every addition in @additions { is_fair(addition.cycle, described) }
+}
+
+// The best design with only these heaters. An exhaust whose tap is gone stays free to move, or the
+// gain from a better reheat pressure would be put down to that tap's heater.
+fn best_with(plant: Plant, tables: Tables, best: Balance, kept: [Text]) -> Cycle? {
+  proved require plant.keeps_to(plant.design(), best.pressures)
+  claim is_fair(result, plant.design())
+
   smaller = removal.with_only(plant, kept)
   var pressures = List<F64>(), free = List<Size>()
   for at, level in smaller.levels {
@@ -24,25 +45,30 @@ fn best_with(plant: Plant, tables: Tables, best: Balance, kept: [Text]) -> F64? 
   }
 
   start = try optimizer.acceptable_near(smaller, tables, pressures, free)
-  optimizer.optimize(smaller, tables, start, free).efficiency
+  optimized = optimizer.optimize(smaller, tables, start, free)
+  Cycle { plant: smaller, best: optimized }
 }
 
 // `best` is the whole plant, optimized.
 pub fn study(plant: Plant, tables: Tables, best: Balance) -> Study {
+  proved require best.obeys_rules(plant) and plant.keeps_to(plant.design(), best.pressures)
+  claim result.obeys_rules(plant.design())
+
   var waiting = plant.bleeds.map(bleed => copy plant.heater_name(bleed))
   var added = List<Text>(), additions = List<Addition>()
   while waiting.size > 1 {
     outcomes = waiting.map(heater => best_with(plant, tables, best, copy added + [heater]))
 
     // An acceptable design's efficiency is above zero, so any of them beats having none.
-    choice = outcomes.find_max_by(outcome => outcome else 0.0) else panic("a heater is waiting")
+    choice = outcomes.find_max_by(cycle => cycle?.best.efficiency else 0.0)
+      else panic("a heater is waiting")
     heater = waiting.remove(choice)
     added.push(heater)
-    additions.push(Addition { heater, efficiency: outcomes[choice] })
+    additions.push(Addition { heater, cycle: outcomes[choice] })
   }
 
   for heater in waiting {
-    additions.push(Addition { heater, efficiency: best.efficiency })
+    additions.push(Addition { heater, cycle: Cycle { plant, best } })
   }
 
   Study { without_heaters: best_with(plant, tables, best, []), additions }

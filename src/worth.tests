@@ -1,5 +1,4 @@
 import ./plant_file
-import ./report
 import ./samples { tables }
 import ./trains
 
@@ -10,8 +9,8 @@ fn best_of(plant: Plant) -> Balance {
 
 fn efficiencies(plant: Plant) -> List<F64> {
   found = study(plant, tables, best_of(plant))
-  all = [found.without_heaters] + found.additions.map(addition => addition.efficiency)
-  all.map(efficiency => efficiency else panic("each of these has an acceptable design"))
+  all = [found.without_heaters] + found.additions.map(addition => addition.cycle)
+  all.map(cycle => cycle?.best.efficiency else panic("each of these has an acceptable design"))
 }
 
 test "each row is what a plant described with that many heaters would reach" {
@@ -46,17 +45,32 @@ test "a smaller plant that's rejected at the whole plant's pressures is moved un
   smaller = removal.with_only(plant, ["h0", "h4"])
   expect balance.solve(smaller, tables, smaller.described_pressures()) fails :negative_flow(_, _)
   expect best_with(plant, tables, described, ["h0", "h4"]) is some(found)
-    and found.is_near(best_of(trains.plant_with([:drains_back, :drains_back])).efficiency, 1e-6)
+    and found.best.efficiency.is_near(
+      best_of(trains.plant_with([:drains_back, :drains_back])).efficiency,
+      1e-6,
+    )
 }
 
-test "a row with no acceptable design says so, and the next has no gain to show" {
-  additions = [
-    Addition { heater: "a", efficiency: 0.4 },
-    Addition { heater: "b", efficiency: none },
-    Addition { heater: "c", efficiency: 0.45 },
-  ]
-  rows = report.heater_worth(Study { without_heaters: 0.3, additions })
-    .lines()[2..]
-    .map(line => line.words().list().join(" "))
-  expect rows == ["0 30.000", "1 a 40.000 10.000 25.00", "2 b rejected", "3 c 45.000"]
+// The pressures at the connections that leave these parts, in each row that has them.
+fn pressures_in_rows(text: Str, names: [Str]) -> List<Text> {
+  plant = Plant(plant_file.read(text))
+  found = study(plant, tables, best_of(plant))
+  rows = [found.without_heaters] + found.additions.map(addition => addition.cycle)
+  rows.map(row => {
+    cycle = row else return "rejected"
+    links =
+      names.filter_map(name => cycle.plant.design().pipes.find_where(pipe => pipe.from == name))
+    links.map(link => "{cycle.best.streams.states[link].pressure}").join(" ")
+  })
+}
+
+test "a fixed tap inside a stage stays where it is in every row, as do the ends and the exhaust" {
+  text = samples.text("reheat.plant").replace("=0.3MPa", "=0.6MPa fixed")
+  expect pressures_in_rows(text, ["boiler", "hp", "lp-tap", "condenser"])
+    == ["8000 700 8", "8000 700 600 8", "8000 700 600 8"]
+}
+
+test "a fixed exhaust stays where it is, even in the rows that don't have its tap" {
+  text = samples.text("pumped-drain.plant").replace("=exhaust", "=exhaust fixed")
+  expect pressures_in_rows(text, ["hp"]) == ["4000", "4000", "4000"]
 }
