@@ -1,8 +1,9 @@
 // Decides whether a solved plant is acceptable, and adds up its energy.
+import ./design { Design }
 import ./plant { Plant, Unit }
 import ./rejection { Place, Rejection }
 import ./solver { Streams }
-import ./steam { Tables }
+import ./steam { State, Tables }
 
 // In kJ for each kg from the boiler. `electricity` is what's left after running the pumps.
 pub data Energy {
@@ -67,12 +68,20 @@ fn add_up(plant: Plant, streams: Streams) -> Energy {
   Energy { fuel, heat_in, turbine, generator, pumps, heat_out, electricity: generator - pumps }
 }
 
-fn check_falling(plant: Plant, pressures: [F64]) {
-  claim if succeeds {
-    every at in 1..pressures.size { pressures[at] < pressures[at - 1] }
+spec fn is_falling(pressures: [F64]) -> Bool {
+  every later in 0..pressures.size {
+    every earlier in 0..later { pressures[later] < pressures[earlier] }
   }
+}
+
+fn check_falling(plant: Plant, pressures: [F64]) {
+  claim if succeeds { is_falling(pressures) }
 
   for at in 1..pressures.size {
+    invariant every later in 0..min(at, pressures.size) {
+      every earlier in 0..later { pressures[later] < pressures[earlier] }
+    }
+
     if not (pressures[at] < pressures[at - 1]) {
       fail Rejection.not_falling(
         Place { name: plant.levels[at - 1].label, pressure: pressures[at - 1] },
@@ -115,11 +124,54 @@ fn check_wetness(plant: Plant, streams: Streams, unit: Unit) {
   }
 }
 
+spec fn is_lower(states: [State], link: Size, other: Size) -> Bool {
+  link < states.size and other < states.size and states[link].pressure < states[other].pressure
+}
+
+// This goes by the pressures that are printed at the connections. They fall through each stage and
+// from each tap to the next, and a tap is below its stage's inlet but not below its exhaust.
+spec fn falls_along_turbine(plant: Plant, states: [State]) -> Bool {
+  (every at in 1..plant.bleeds.size {
+    is_lower(states, plant.bleeds[at].link, plant.bleeds[at - 1].link)
+  })
+    and every unit in plant.units {
+      if unit.kind is :stage(_) {
+        is_lower(states, unit.outlet, unit.inlet) and every tap in unit.side_outlets {
+          is_lower(states, tap, unit.inlet) and not is_lower(states, tap, unit.outlet)
+        }
+      }
+    }
+}
+
+// The table of bleeds and the table of states show the same pressure for each tap.
+spec fn Balance.agrees_on_taps(self, plant: Plant) -> Bool {
+  every bleed in plant.bleeds {
+    bleed.link < @streams.states.size
+      and bleed.level < @pressures.size
+      and identical(@streams.states[bleed.link].pressure, @pressures[bleed.level])
+  }
+}
+
+// Whether the pressure at each connection from the boiler, a stage or a tap is the one that's
+// written in `described`, or else one that it leaves free.
+pub spec fn Balance.keeps_to(self, plant: Plant, described: Design) -> Bool {
+  every link, pipe in plant.design().pipes {
+    every part in plant.design().parts {
+      if part.name == pipe.from and part.pressure_owner() is some(owner) {
+        link < @streams.states.size and described.allows(owner, @streams.states[link].pressure)
+      }
+    }
+  }
+}
+
 // The spec's rules for a design: pressures fall strictly along the turbine, no bleed or other flow
 // is negative, and no stage's exhaust is wetter than the user's limit.
 pub spec fn Balance.obeys_rules(self, plant: Plant) -> Bool {
   states = @streams.states
-  (every at in 1..@pressures.size { @pressures[at] < @pressures[at - 1] })
+  is_falling(@pressures)
+    and @streams.are_at_levels(plant, @pressures)
+    and falls_along_turbine(plant, states)
+    and @agrees_on_taps(plant)
     and (every flow in @streams.flows { flow >= 0.0 })
     and every unit in plant.units {
       if unit.kind is :stage(_) {

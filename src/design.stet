@@ -67,13 +67,21 @@ pub fn Kind.has_inlet(self, inlet: Inlet) -> Bool {
   }
 }
 
+// The part whose line in the plant file gives the pressure at this one's outlet, if it's on the
+// turbine's side.
+pub spec fn Part.pressure_owner(self) -> Text? {
+  match @kind {
+    :boiler(_) | :stage(_) => @name
+    :tap(tap) => if tap.pressure is none { tap.stage } else { @name }
+    else => none
+  }
+}
+
 // Whether the student left the pressure at this part's outlet to the optimizer. That's so for a tap
 // that isn't fixed, and for the exhaust that such a tap bleeds from.
 pub spec fn Design.frees(self, name: Str) -> Bool {
   any part in @parts {
-    part.kind is :tap(tap)
-      and not tap.is_fixed
-      and name == if tap.pressure is none { tap.stage } else { part.name }
+    part.kind is :tap(tap) and not tap.is_fixed and part.pressure_owner() == name
   }
 }
 

@@ -10,7 +10,11 @@ pub data Level { owner: Text, label: Text, described: F64, tap: Text?, is_free: 
 
 // A level starts at the pressure that the student wrote, and is only free if they left it free.
 pub spec fn Level.follows(self, design: Design) -> Bool {
-  design.gives(@owner, @described) and if @is_free { design.frees(@owner) }
+  design.gives(@owner, @described)
+    and (if @is_free { design.frees(@owner) })
+    and if @tap is some(name) {
+      any part in design.parts { part.name == name and part.pressure_owner() == @owner }
+    }
 }
 
 spec fn are_taps_of(design: Design, stage: Str, taps: [(Part, Tap)]) -> Bool {

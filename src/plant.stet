@@ -32,12 +32,51 @@ pub type Plant {
   pub readonly bleeds: List<Bleed>,
 }
   claim every level in @levels { level.follows(@layout.wired.design) }
+  claim @links.size == @layout.wired.design.pipes.size
+  claim every at, link in @links {
+    is_level_of(@layout.wired.design, @layout.wired.design.pipes[at], @levels, link.level)
+  }
+  claim runs_down_turbine(@links, @units, @bleeds)
+
+// A pipe from the boiler, a stage or a tap is at the level that its part's line describes.
+spec fn is_level_of(described: Design, pipe: Pipe, pressures: [Level], level: Size) -> Bool {
+  level < pressures.size and every part in described.parts {
+    if part.name == pipe.from and part.pressure_owner() is some(owner) {
+      pressures[level].owner == owner
+    }
+  }
+}
+
+// Whether the link `later` is further down the turbine than `earlier`.
+fn is_past(links: [Link], later: Size, earlier: Size) -> Bool {
+  later < links.size and earlier < links.size and links[later].level > links[earlier].level
+}
+
+// Whether the levels that the links were given run the way that the steam does: from each stage's
+// inlet to its taps and its exhaust, and from each tap to the next.
+fn runs_down_turbine(links: [Link], units: [Unit], bleeds: [Bleed]) -> Bool {
+  for unit in units {
+    if unit.kind is not :stage(_) { continue }
+    if not is_past(links, unit.outlet, unit.inlet) { return false }
+    for tap in unit.side_outlets {
+      if not is_past(links, tap, unit.inlet) or is_past(links, tap, unit.outlet) { return false }
+    }
+  }
+
+  for at, bleed in bleeds {
+    if links.get(bleed.link)?.level != bleed.level { return false }
+    if at > 0 and not is_past(links, bleed.link, bleeds[at - 1].link) { return false }
+  }
+
+  taps = units.filter(unit => unit.kind is :stage(_)).flat_map(stage => stage.side_outlets)
+  taps == bleeds.map(bleed => bleed.link)
+}
 
 pub fn Plant.design(self) -> read Design { @layout.wired.design }
 
 // Whether these pressures leave the boiler, the condenser, each fixed tap and each untapped exhaust
 // as they're written in `described`, which may have more heaters than this plant.
-pub spec fn Plant.keeps_to(self, described: Design, pressures: [F64]) -> Bool {
+pub spec fn Plant.is_allowed_by(self, described: Design, pressures: [F64]) -> Bool {
   pressures.size == @levels.size
     and every at, level in @levels { described.allows(level.owner, pressures[at]) }
 }
@@ -67,6 +106,9 @@ pub fn Plant.free_levels(self) -> List<Size> {
 pub fn Plant.heater_name(self, bleed: Bleed) -> Str { @units[bleed.heater].name }
 
 fn level_of(wired: Wiring, pressures: [Level], pipe: Pipe) -> Size {
+  proved require every level in pressures { level.follows(wired.design) }
+  claim is_level_of(wired.design, pipe, pressures, result)
+
   source = wired.part(pipe.from)
   target = wired.part(pipe.to)
   pipes = wired.design.pipes
@@ -168,5 +210,6 @@ pub fn Plant.new(take described: Design) -> Plant {
     })
   }
 
+  if not runs_down_turbine(links, units, bleeds) { panic("the levels follow the turbine") }
   Plant { layout, levels: pressures, links, units, bleeds }
 }

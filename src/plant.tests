@@ -57,3 +57,18 @@ test "each exhaust has one pressure, and at most one tap" {
   expect complaint("pressure=0.5MPa", "pressure=exhaust")
     == "the last stage's exhaust is too cold to heat the condensate"
 }
+
+test "the check of the levels notices a tap or an exhaust at another's pressure" {
+  plant = plant_of(samples.text("station.plant"))
+  expect runs_down_turbine(plant.links, plant.units, plant.bleeds)
+
+  var shifted = copy plant.links
+  shifted[plant.bleeds[each(0..7)].link].level += each(-1, 1)
+  expect not runs_down_turbine(shifted, plant.units, plant.bleeds)
+
+  var level_stage = copy plant.links
+  hp = plant.units[1]
+  level_stage[hp.outlet].level = level_stage[hp.inlet].level
+  expect not runs_down_turbine(level_stage, plant.units, plant.bleeds)
+  expect not runs_down_turbine(plant.links, plant.units, plant.bleeds[1..])
+}

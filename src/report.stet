@@ -30,7 +30,7 @@ fn restraint_line(plant: Plant, restraint: Restraint) -> Text {
 
 pub fn pressures(plant: Plant, described: Balance, best: Balance, restraints: [Restraint]) -> Text {
   proved require described.obeys_rules(plant) and best.obeys_rules(plant)
-  proved require plant.keeps_to(plant.design(), best.pressures)
+  proved require best.keeps_to(plant, plant.design())
   proved require best.efficiency >= described.efficiency
 
   var rows: List<List<Text>> = [
@@ -54,7 +54,7 @@ pub fn pressures(plant: Plant, described: Balance, best: Balance, restraints: [R
 
 pub fn states(title: Str, plant: Plant, solved: Balance) -> Text {
   proved require solved.obeys_rules(plant)
-  proved require plant.keeps_to(plant.design(), solved.pressures)
+  proved require solved.keeps_to(plant, plant.design())
 
   var rows: List<List<Text>> = [
     ["connection", "flow %", "p kPa", "T C", "h kJ/kg", "s kJ/kg.K", "phase"],

@@ -49,6 +49,8 @@ pub fn read(text: Str) -> SaturationTable {
 }
 
 pub fn SaturationTable.at(self, pressure: F64) -> Saturation? {
+  claim if result is some(boiling) { identical(boiling.pressure, pressure) }
+
   (low, high) = try curve.bracket(@rows.map(row => row.pressure), pressure)
   below = @rows[low]
   above = @rows[high]

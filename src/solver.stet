@@ -10,10 +10,9 @@ import ./steam { State, Tables }
 pub data Streams { states: List<State>, flows: List<F64> }
 
 // What a link holds until its part has been worked out. It would fail any balance that used it.
-const unsolved = State {
-  pressure: F64.nan(),
-  point: Point { temperature: F64.nan(), enthalpy: F64.nan(), entropy: F64.nan() },
-  phase: :subcooled,
+fn unsolved(outlet: Place) -> State {
+  point = Point { temperature: F64.nan(), enthalpy: F64.nan(), entropy: F64.nan() }
+  State { pressure: outlet.pressure, point, phase: :subcooled }
 }
 
 // A mixer's outlet depends on the flows, which depend on it in turn, so the two are worked out
@@ -30,8 +29,16 @@ fn Streams.mixed_enthalpy(self, mixer: Unit) -> F64 {
   inlets.sum(link => @flows[link] * @states[link].point.enthalpy) / inlets.sum(link => @flows[link])
 }
 
+spec fn are_at(states: [State], places: [Place]) -> Bool {
+  states.size == places.size
+    and every link, state in states { identical(state.pressure, places[link].pressure) }
+}
+
 // Works out the states at a unit's outlets from those at its inlets.
 fn Streams.run(edit self, tables: Tables, places: [Place], unit: Unit) {
+  proved require are_at(@states, places)
+  claim are_at(@states, places)
+
   inlet = @states[unit.inlet]
   outlet = places[unit.outlet]
   state = match unit.kind {
@@ -97,11 +104,22 @@ fn has_settled(earlier: [F64], flows: [F64]) -> Bool {
   true
 }
 
+// Whether each connection has a state, at its level's pressure.
+pub spec fn Streams.are_at_levels(self, plant: Plant, pressures: [F64]) -> Bool {
+  @states.size == plant.links.size and every at, link in plant.links {
+    link.level < pressures.size and identical(@states[at].pressure, pressures[link.level])
+  }
+}
+
 // `pressures` has one for each of the plant's levels.
 pub fn solve(plant: Plant, tables: Tables, pressures: [F64]) -> Streams {
+  claim if succeeds {
+    result.are_at_levels(plant, pressures) and result.flows.size == plant.links.size
+  }
+
   places = plant.links.map(link => place(link, pressures))
   var streams = Streams {
-    states: List.filled(plant.links.size, unsolved),
+    states: places.map(unsolved),
     flows: plant.links.map(link => link.base_flow),
   }
 

@@ -36,6 +36,8 @@ fn Tables.vapor(self, pressure: F64, start: Point?, property: Property, value: F
 
 // Returns none for a state outside the tables. The boiling temperature itself gives liquid.
 pub fn Tables.state(self, pressure: F64, property: Property, value: F64) -> State? {
+  claim if result is some(found) { identical(found.pressure, pressure) }
+
   boiling = @saturation.at(pressure) else {
     return @liquid(pressure, property, value) else @vapor(pressure, none, property, value)
   }

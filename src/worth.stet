@@ -17,10 +17,12 @@ pub data Study { without_heaters: Cycle?, additions: List<Addition> }
 
 // A row's design obeys the rules, with the student's own limit and the pressures that they fixed.
 spec fn is_fair(row: Cycle?, described: Design) -> Bool {
+  opaque
+
   if row is some(cycle) {
     cycle.best.obeys_rules(cycle.plant)
       and identical(cycle.plant.design().max_wetness, described.max_wetness)
-      and cycle.plant.keeps_to(described, cycle.best.pressures)
+      and cycle.best.keeps_to(cycle.plant, described)
   }
 }
 
@@ -32,7 +34,7 @@ pub spec fn Study.obeys_rules(self, described: Design) -> Bool {
 // The best design with only these heaters. An exhaust whose tap is gone stays free to move, or the
 // gain from a better reheat pressure would be put down to that tap's heater.
 fn best_with(plant: Plant, tables: Tables, best: Balance, kept: [Text]) -> Cycle? {
-  proved require plant.keeps_to(plant.design(), best.pressures)
+  proved require plant.is_allowed_by(plant.design(), best.pressures)
   claim is_fair(result, plant.design())
 
   smaller = removal.with_only(plant, kept)
@@ -51,12 +53,14 @@ fn best_with(plant: Plant, tables: Tables, best: Balance, kept: [Text]) -> Cycle
 
 // `best` is the whole plant, optimized.
 pub fn study(plant: Plant, tables: Tables, best: Balance) -> Study {
-  proved require best.obeys_rules(plant) and plant.keeps_to(plant.design(), best.pressures)
+  proved require best.obeys_rules(plant) and plant.is_allowed_by(plant.design(), best.pressures)
   claim result.obeys_rules(plant.design())
 
   var waiting = plant.bleeds.map(bleed => copy plant.heater_name(bleed))
   var added = List<Text>(), additions = List<Addition>()
   while waiting.size > 1 {
+    invariant every addition in additions { is_fair(addition.cycle, plant.design()) }
+
     outcomes = waiting.map(heater => best_with(plant, tables, best, copy added + [heater]))
 
     // An acceptable design's efficiency is above zero, so any of them beats having none.
@@ -67,8 +71,12 @@ pub fn study(plant: Plant, tables: Tables, best: Balance) -> Study {
     additions.push(Addition { heater, cycle: outcomes[choice] })
   }
 
+  whole: Cycle? = Cycle { plant, best }
+  prove is_fair(whole, plant.design())
   for heater in waiting {
-    additions.push(Addition { heater, cycle: Cycle { plant, best } })
+    invariant every addition in additions { is_fair(addition.cycle, plant.design()) }
+
+    additions.push(Addition { heater, cycle: whole })
   }
 
   Study { without_heaters: best_with(plant, tables, best, []), additions }
