@@ -38,4 +38,6 @@
   next heater back. Where an open heater is missing, the pump after it does the work of both. An
   exhaust that the optimizer may move stays free in every row.
 - A superheated row whose T_C is "sat", or within 1 K of boiling, gives way to the saturation table.
-  Between two isobars, only the temperatures that both reach are inside the tables.
+  Between two isobars, only the temperatures that both reach are inside the tables, though if both
+  start at boiling, so does the steam between them. Where isobars are so far apart that their blend
+  has less enthalpy or entropy than dry steam, or loses either as it's heated, it's outside the tables.

@@ -18,13 +18,23 @@ pub fn Point.get(self, property: Property) -> F64 {
   }
 }
 
+fn Point.replacing(self, property: Property, value: F64) -> Point {
+  match property {
+    :temperature => Point { ..self, temperature: value }
+    :enthalpy => Point { ..self, enthalpy: value }
+    :entropy => Point { ..self, entropy: value }
+  }
+}
+
 pub fn Point.is_below(self, other: Point) -> Bool {
   Property.all.all(property => @get(property) < other.get(property))
 }
 
 // Unlike `from + (to - from) * share`, this is exact at both ends, so a table's rows come back as
-// they were written.
-pub fn blend(from: F64, to: F64, share: F64) -> F64 { from * (1.0 - share) + to * share }
+// they were written. It's exact between equal ends too, or rounding could move a table's edge.
+pub fn blend(from: F64, to: F64, share: F64) -> F64 {
+  if from == to { from } else { from * (1.0 - share) + to * share }
+}
 
 pub fn Point.toward(self, other: Point, share: F64) -> Point {
   Point {
@@ -63,5 +73,8 @@ pub fn bracket(keys: [F64], value: F64) -> (Size, Size)? {
 pub fn find(points: [Point], property: Property, value: F64) -> Point? {
   keys = points.map(point => point.get(property))
   (low, high) = try bracket(keys, value)
-  points[low].toward(points[high], share_of(keys[low], keys[high], value))
+  point = points[low].toward(points[high], share_of(keys[low], keys[high], value))
+
+  // The blend may have rounded the value that was asked for.
+  point.replacing(property, value)
 }

@@ -66,3 +66,13 @@ test "between the rows, enthalpy from temperature is within 0.1% of IF97" {
     }
   }
 }
+
+test "the example tables have steam from boiling to 700 C at every pressure that boils" {
+  for step in 0..900 {
+    pressure = 2.0 * 1.01.powi(step)
+    boiling = tables.saturation.at(pressure) else panic("it's in the tables")
+    for temperature in [boiling.vapor.temperature + 0.001, 700.0] {
+      expect tables.state(pressure, :temperature, temperature)?.phase == :superheated
+    }
+  }
+}

@@ -31,6 +31,13 @@ fn Tables.liquid(self, pressure: F64, property: Property, value: F64) -> State? 
 
 fn Tables.vapor(self, pressure: F64, start: Point?, property: Property, value: F64) -> State? {
   point = try curve.find(@superheated.vapor_curve(pressure, start), property, value)
+
+  // Isobars that are far apart, or on either side of the critical point, can blend into "steam"
+  // that the saturation table says is wet. Such a state isn't in the tables.
+  if start is some(dry) and not (point.enthalpy >= dry.enthalpy and point.entropy >= dry.entropy) {
+    return none
+  }
+
   State { pressure, point, phase: :superheated }
 }
 

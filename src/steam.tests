@@ -1,4 +1,5 @@
 import ./mistake { Mistake }
+import ./samples
 import ./saturation
 import ./superheated
 
@@ -76,4 +77,44 @@ test complaint {
   "100,200,2880,7.8\n100,200,2881,7.9" => "3: T_C, h and s should be above those at 200.0 C"
   "100,sat,2680,7.4"                   => "2: there's no superheated row for 100 kPa"
   "900,sat,2770,6.6"                   => "2: there's no superheated row for 900 kPa"
+}
+
+test "the hottest row's temperature is inside the tables at every pressure between the isobars" {
+  for step in 0..=300 {
+    expect describe(100.0 + F64(step), :temperature, 300.0) != "outside"
+  }
+
+  expect samples.tables.state(20_200.0, :temperature, 700.0) is not none
+}
+
+// These rows are a textbook's. At 25 MPa and 375 C, water is as dense as a liquid.
+test "a blend of two isobars that would be wetter than dry steam is outside the tables" {
+  saturated = saturation.read("""
+    p_MPa,T_C,vf,hf,hg,sf,sg
+    15,342.16,0.001657,1610.3,2610.8,3.6848,5.3108
+    20,365.75,0.002038,1826.6,2412.1,4.0146,4.9310
+    """)
+  rows = """
+    p_MPa,T_C,h,s
+    15,400,2975.7,5.8819
+    15,500,3310.8,6.3480
+    25,375,1849.4,4.0345
+    25,500,3165.9,5.9643
+    """
+  tables = Tables { saturation: saturated, superheated: superheated.read(rows, saturated) }
+  expect tables.state(20_000.0, :temperature, 376.0) is none
+  expect tables.state(20_000.0, :temperature, 500.0)?.phase == :superheated
+}
+
+test "so is one that would lose enthalpy as it's heated" {
+  saturated = samples.tables.saturation
+  rows = """
+    p_MPa,T_C,h,s
+    2,300,3024.3,6.7685
+    2,350,3137.6,6.9582
+    16,360,2715.6,5.4616
+    """
+  tables = Tables { saturation: saturated, superheated: superheated.read(rows, saturated) }
+  expect tables.state(10_000.0, :temperature, each(315.0, 330.0, 350.0)) is none
+  expect tables.state(3000.0, :temperature, 330.0)?.phase == :superheated
 }

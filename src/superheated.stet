@@ -8,6 +8,9 @@ import ./sheet
 // for the same point, rounded differently, and is left out.
 const saturation_margin = 1.0
 
+// Far above the rounding in an enthalpy or an entropy, and far below any table's last digit.
+const rounding = 1e-9
+
 data Isobar { pressure: F64, points: List<Point>, starts_saturated: Bool }
 
 // A point on each of two neighboring isobars, between which it's safe to interpolate. `height` goes
@@ -118,6 +121,17 @@ fn pin_start(edit points: List<Point>, rungs: [Rung], start: Point) {
   points[0] = start
 }
 
+// Between isobars that are very far apart, that bend can make hotter steam hold less heat, and such
+// a curve is no use. Two rungs at nearly the same height may differ by rounding alone.
+fn turns_back(points: [Point]) -> Bool {
+  for at in 1..points.size {
+    if points[at].enthalpy < points[at - 1].enthalpy - rounding { return true }
+    if points[at].entropy < points[at - 1].entropy - rounding { return true }
+  }
+
+  false
+}
+
 // Steam at this pressure, as far as the table has it. `saturated_vapor` is the saturation table's
 // answer for the same pressure, which the curve has to meet or there would be a gap between them.
 pub fn SuperheatedTable.vapor_curve(self, pressure: F64, saturated_vapor: Point?) -> List<Point> {
@@ -130,6 +144,7 @@ pub fn SuperheatedTable.vapor_curve(self, pressure: F64, saturated_vapor: Point?
   var points = @ladders[low].map(rung => rung.lower.toward(rung.upper, share))
   if lower.starts_saturated and upper.starts_saturated and saturated_vapor is some(start) {
     pin_start(edit points, @ladders[low], start)
+    if turns_back(points) { return [] }
   }
 
   points
