@@ -30,9 +30,31 @@ pub fn Point.is_below(self, other: Point) -> Bool {
   Property.all.all(property => @get(property) < other.get(property))
 }
 
+// The claims about rounding hold for numbers up to this size, which no real table comes near.
+pub spec fn is_moderate(number: F64) -> Bool { -1e6 <= number <= 1e6 }
+
+pub spec fn Point.is_moderate(self) -> Bool {
+  is_moderate(@temperature) and is_moderate(@enthalpy) and is_moderate(@entropy)
+}
+
+// This allows for rounding.
+spec fn is_between(one: F64, value: F64, other: F64) -> Bool {
+  one - 1e-6 <= value <= other + 1e-6 or other - 1e-6 <= value <= one + 1e-6
+}
+
+spec fn Point.is_between(self, one: Point, other: Point) -> Bool {
+  is_between(one.temperature, @temperature, other.temperature)
+    and is_between(one.enthalpy, @enthalpy, other.enthalpy)
+    and is_between(one.entropy, @entropy, other.entropy)
+}
+
 // Unlike `from + (to - from) * share`, this is exact at both ends, so a table's rows come back as
 // they were written. It's exact between equal ends too, or rounding could move a table's edge.
 pub fn blend(from: F64, to: F64, share: F64) -> F64 {
+  claim if is_moderate(from) and is_moderate(to) and 0.0 <= share <= 1.0 {
+    is_between(from, result, to)
+  }
+
   if from == to { from } else { from * (1.0 - share) + to * share }
 }
 
@@ -46,6 +68,8 @@ pub fn Point.toward(self, other: Point, share: F64) -> Point {
 
 // How far `value` is along the way from `from` to `to`, where 0 is the start and 1 is the end.
 pub fn share_of(from: F64, to: F64, value: F64) -> F64 {
+  claim if is_moderate(from) and is_moderate(to) and from <= value <= to { 0.0 <= result <= 1.0 }
+
   if from == to { 0.0 } else { (value - from) / (to - from) }
 }
 
@@ -69,11 +93,30 @@ pub fn bracket(keys: [F64], value: F64) -> (Size, Size)? {
   if keys[high] == value { (high, high) } else { (high - 1, high) }
 }
 
+// Whether `value` is from that of the curve's first point to that of its last.
+pub spec fn spans(points: [Point], property: Property, value: F64) -> Bool {
+  points.size > 0 and points[0].get(property) <= value <= points[points.size - 1].get(property)
+}
+
 // Finds the point of a curve at which `property` has this value, or none if it's off either end.
 pub fn find(points: [Point], property: Property, value: F64) -> Point? {
+  claim (result is not none) == spans(points, property, value)
+  claim if result is some(found) { identical(found.get(property), value) }
+
+  // All that's found lies between two neighboring points.
+  claim if result is some(found) and every point in points { point.is_moderate() } {
+    any at, point in points {
+      found.is_between(point, point) or (at > 0 and found.is_between(points[at - 1], point))
+    }
+  }
+
   keys = points.map(point => point.get(property))
   (low, high) = try bracket(keys, value)
   point = points[low].toward(points[high], share_of(keys[low], keys[high], value))
+
+  prove if every each_point in points { each_point.is_moderate() } {
+    point.replacing(property, value).is_between(points[low], points[high])
+  }
 
   // The blend may have rounded the value that was asked for.
   point.replacing(property, value)

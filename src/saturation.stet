@@ -48,7 +48,13 @@ pub fn read(text: Str) -> SaturationTable {
   SaturationTable { rows }
 }
 
+// Whether this pressure is from that of the table's first row to that of its last.
+pub spec fn SaturationTable.covers(self, pressure: F64) -> Bool {
+  @rows.size > 0 and @rows[0].pressure <= pressure <= @rows[@rows.size - 1].pressure
+}
+
 pub fn SaturationTable.at(self, pressure: F64) -> Saturation? {
+  claim (result is not none) == @covers(pressure)
   claim if result is some(boiling) { identical(boiling.pressure, pressure) }
 
   (low, high) = try curve.bracket(@rows.map(row => row.pressure), pressure)
@@ -64,6 +70,10 @@ pub fn SaturationTable.at(self, pressure: F64) -> Saturation? {
 }
 
 pub fn SaturationTable.liquid_volume(self, temperature: F64) -> F64? {
+  claim (result is not none)
+    == (@rows.size > 0
+      and @rows[0].liquid.temperature <= temperature <= @rows[@rows.size - 1].liquid.temperature)
+
   temperatures = @rows.map(row => row.liquid.temperature)
   (low, high) = try curve.bracket(temperatures, temperature)
   share = curve.share_of(temperatures[low], temperatures[high], temperature)
@@ -75,8 +85,31 @@ fn Saturation.compressed_to(self, pressure: F64) -> Point {
   Point { ..@liquid, enthalpy: @liquid.enthalpy + @liquid_volume * (pressure - @pressure) }
 }
 
+// Whether the table has a row at or below this pressure.
+pub spec fn SaturationTable.starts_by(self, pressure: F64) -> Bool {
+  any row in @rows { row.pressure <= pressure }
+}
+
+// Whether a row or the boiling point at this pressure is at least this cold, and one is at least
+// this hot.
+pub spec fn SaturationTable.has_water(self, pressure: F64, temperature: F64) -> Bool {
+  boiling = @at(pressure)
+  ((any row in @rows { row.liquid.temperature <= temperature })
+      or (boiling is some(point) and point.liquid.temperature <= temperature))
+    and ((any row in @rows { temperature <= row.liquid.temperature })
+      or (boiling is some(point) and temperature <= point.liquid.temperature))
+}
+
 // Liquid water at this pressure, from the table's coldest row up to boiling or its hottest row.
 pub fn SaturationTable.liquid_curve(self, pressure: F64) -> List<Point> {
+  claim result.is_empty() or @starts_by(pressure)
+
+  // Each is at the temperature of a row, or else is the boiling point.
+  claim every point in result {
+    (any row in @rows { identical(point.temperature, row.liquid.temperature) })
+      or (@at(pressure) is some(boiling) and identical(point, boiling.liquid))
+  }
+
   colder = @rows[..@rows.partition_point(row => row.pressure < pressure)]
   var points = colder.map(row => row.compressed_to(pressure))
   if @at(pressure) is some(boiling) { points.push(boiling.liquid) }

@@ -24,6 +24,25 @@ pub fn saturated(boiling: Saturation, quality: F64) -> State {
 
 pub data Tables { saturation: SaturationTable, superheated: SuperheatedTable }
 
+// Whether this state is at a pressure that its table has, and its phase is true to the saturation
+// table. Water only needs a row at a lower pressure, from which it's compressed.
+pub spec fn Tables.supports(self, state: State) -> Bool {
+  boiling = @saturation.at(state.pressure)
+  match state.phase {
+    :subcooled => @saturation.starts_by(state.pressure) and not state.is_unknown()
+    :saturated(quality) => boiling is some(ends)
+      and identical(state.point, ends.liquid.toward(ends.vapor, quality))
+      and if ends.liquid.is_moderate() and ends.vapor.is_moderate() { 0.0 <= quality <= 1.0 }
+    :superheated => @superheated.covers(state.pressure)
+      and if boiling is some(ends) { state.point.enthalpy >= ends.vapor.enthalpy }
+  }
+}
+
+// A state that was looked up has a number for at least the property that it was found by.
+spec fn State.is_unknown(self) -> Bool {
+  @point.temperature.is_nan() and @point.enthalpy.is_nan() and @point.entropy.is_nan()
+}
+
 fn Tables.liquid(self, pressure: F64, property: Property, value: F64) -> State? {
   point = try curve.find(@saturation.liquid_curve(pressure), property, value)
   State { pressure, point, phase: :subcooled }
@@ -43,7 +62,29 @@ fn Tables.vapor(self, pressure: F64, start: Point?, property: Property, value: F
 
 // Returns none for a state outside the tables. The boiling temperature itself gives liquid.
 pub fn Tables.state(self, pressure: F64, property: Property, value: F64) -> State? {
-  claim if result is some(found) { identical(found.pressure, pressure) }
+  claim if result is some(found) { identical(found.pressure, pressure) and @supports(found) }
+
+  // Water and steam are only found between the ends of their curves.
+  claim if result is some(found) and found.phase is :subcooled {
+    curve.spans(@saturation.liquid_curve(pressure), property, value)
+  }
+
+  claim if result is some(found) and found.phase is :superheated {
+    curve.spans(
+      @superheated.vapor_curve(pressure, @saturation.at(pressure)?.vapor),
+      property,
+      value,
+    )
+  }
+
+  // No temperature is beyond the rows.
+  claim if result is some(found) and property is :temperature {
+    match found.phase {
+      :subcooled => @saturation.has_water(pressure, value)
+      :saturated(_) => @saturation.covers(pressure)
+      :superheated => @superheated.reaches(pressure, value)
+    }
+  }
 
   boiling = @saturation.at(pressure) else {
     return @liquid(pressure, property, value) else @vapor(pressure, none, property, value)

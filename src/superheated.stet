@@ -19,6 +19,23 @@ data Rung { height: F64, lower: Point, upper: Point }
 
 // `ladders[i]` joins `isobars[i]` to the next isobar.
 pub type SuperheatedTable { isobars: List<Isobar>, ladders: List<List<Rung>> }
+  claim are_joined(@isobars, @ladders)
+
+spec fn are_joined(isobars: [Isobar], ladders: [List<Rung>]) -> Bool {
+  ladders.size == max(isobars.size - 1, 0)
+    and every at, rungs in ladders { joins(rungs, isobars[at], isobars[at + 1]) }
+}
+
+// Both ends of each rung are within the rows of their own isobars, and the top rung is level.
+spec fn joins(rungs: [Rung], lower: Isobar, upper: Isobar) -> Bool {
+  (every rung in rungs {
+    curve.spans(lower.points, :temperature, rung.lower.temperature)
+      and curve.spans(upper.points, :temperature, rung.upper.temperature)
+  })
+    and if rungs.last() is some(top) {
+      rungs.size > 1 and top.height == 1.0 and top.lower.temperature == top.upper.temperature
+    }
+}
 
 fn is_marked_saturated(row: sheet.Row) -> Bool { row.text("T_C").lower_ascii().starts_with("sat") }
 
@@ -68,16 +85,23 @@ fn Isobar.heights(self, bottom: F64, top: F64) -> List<F64> {
     .map(point => curve.share_of(bottom, top, point.temperature))
 }
 
-fn Isobar.at_height(self, bottom: F64, top: F64, height: F64) -> Point {
-  // The clamp only undoes rounding, as the height is from 0 to 1.
-  temperature = curve.blend(bottom, top, height).clamp(bottom, top)
+fn Isobar.at_temperature(self, temperature: F64) -> Point {
   curve.find(@points, :temperature, temperature) else panic("a ladder stays within its isobars")
+}
+
+fn Isobar.at_height(self, bottom: F64, top: F64, height: F64) -> Point {
+  claim curve.spans(@points, :temperature, result.temperature)
+
+  // The clamp only undoes rounding, as the height is from 0 to 1.
+  @at_temperature(curve.blend(bottom, top, height).clamp(bottom, top))
 }
 
 // Pairs up the points of two isobars, over the temperatures that both reach. Steam that's barely
 // superheated on the lower isobar would be liquid on the upper one, so where both start at
 // saturation the rungs tilt, and the first one follows the saturation line.
 fn ladder(lower: Isobar, upper: Isobar) -> List<Rung> {
+  claim joins(result, lower, upper)
+
   top = min(lower.hottest(), upper.hottest())
   shared_bottom = max(lower.coldest(), upper.coldest())
   if shared_bottom > top { return [] }
@@ -88,12 +112,20 @@ fn ladder(lower: Isobar, upper: Isobar) -> List<Rung> {
     (shared_bottom, shared_bottom)
   }
 
-  heights = lower.heights(lower_bottom, top) + upper.heights(upper_bottom, top) + [0.0, 1.0]
-  heights.sorted_by(height => height).map(height => Rung {
+  heights = [0.0] + lower.heights(lower_bottom, top) + upper.heights(upper_bottom, top)
+  var rungs = heights.sorted_by(height => height).map(height => Rung {
     height,
     lower: lower.at_height(lower_bottom, top, height),
     upper: upper.at_height(upper_bottom, top, height),
   })
+
+  rungs.push(Rung {
+    height: 1.0,
+    lower: lower.at_temperature(top),
+    upper: upper.at_temperature(top),
+  })
+
+  rungs
 }
 
 pub fn read(text: Str, saturated: SaturationTable) -> SuperheatedTable {
@@ -110,6 +142,13 @@ pub fn read(text: Str, saturated: SaturationTable) -> SuperheatedTable {
 
 // Bends a curve so that it starts exactly at `start`, and ends where it did.
 fn pin_start(edit points: List<Point>, rungs: [Rung], start: Point) {
+  proved require points.size == rungs.size
+  claim points.size == rungs.size
+  claim if rungs.size > 1 and rungs[rungs.size - 1].height == 1.0 {
+    hottest = points[points.size - 1].temperature
+    hottest.is_nan() or hottest == (old points)[points.size - 1].temperature
+  }
+
   first = points.first() else return
   for at, rung in rungs {
     pull = 1.0 - rung.height
@@ -132,9 +171,30 @@ fn turns_back(points: [Point]) -> Bool {
   false
 }
 
+fn Isobar.reaches(self, temperature: F64) -> Bool {
+  @points.last() is some(last) and temperature <= last.temperature
+}
+
+// Whether this pressure is from that of the table's first isobar to that of its last.
+pub spec fn SuperheatedTable.covers(self, pressure: F64) -> Bool {
+  @isobars.size > 0 and @isobars[0].pressure <= pressure <= @isobars[@isobars.size - 1].pressure
+}
+
+// Whether the isobars on both sides of this pressure have a row that's at least this hot.
+pub spec fn SuperheatedTable.reaches(self, pressure: F64, temperature: F64) -> Bool {
+  curve.bracket(@isobars.map(isobar => isobar.pressure), pressure) is some((low, high))
+    and @isobars[low].reaches(temperature)
+    and @isobars[high].reaches(temperature)
+}
+
 // Steam at this pressure, as far as the table has it. `saturated_vapor` is the saturation table's
 // answer for the same pressure, which the curve has to meet or there would be a gap between them.
 pub fn SuperheatedTable.vapor_curve(self, pressure: F64, saturated_vapor: Point?) -> List<Point> {
+  claim result.is_empty() or @covers(pressure)
+  claim if result.last() is some(last) {
+    last.temperature.is_nan() or @reaches(pressure, last.temperature)
+  }
+
   (low, high) = curve.bracket(@isobars.map(isobar => isobar.pressure), pressure) else return []
   lower = @isobars[low]
   upper = @isobars[high]
