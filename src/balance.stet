@@ -190,6 +190,10 @@ pub fn solve(plant: Plant, tables: Tables, pressures: [F64]) -> Balance {
     every unit in plant.units { is_balanced(result.streams, unit) }
   }
 
+  claim if succeeds {
+    every unit in plant.units { result.streams.has_worked_out(tables, unit) }
+  }
+
   check_falling(plant, pressures)
   streams = solver.solve(plant, tables, pressures)
   check_flows(plant, streams.flows)

@@ -6,7 +6,21 @@ import ./rejection { Place, Rejection }
 import ./saturation { Saturation }
 import ./steam { State, Tables }
 
+spec fn is_found_at(tables: Tables, place: Place, state: State) -> Bool {
+  identical(state.pressure, place.pressure) and tables.supports(state)
+}
+
 fn look_up(tables: Tables, place: Place, property: Property, value: F64) -> State {
+  claim if succeeds { is_found_at(tables, place, result) }
+
+  // It stops exactly when the tables don't have the state, and says which state that is.
+  claim fails == (tables.state(place.pressure, property, value) is none)
+  claim if fails :no_state(named, known, amount) {
+    identical((named, known, amount), (place, property, value))
+  } else {
+    succeeds
+  }
+
   tables.state(place.pressure, property, value) else fail Rejection.no_state(place, property, value)
 }
 

@@ -34,10 +34,27 @@ spec fn are_at(states: [State], places: [Place]) -> Bool {
     and every link, state in states { identical(state.pressure, places[link].pressure) }
 }
 
+spec fn Streams.is_known(self, tables: Tables, link: Size) -> Bool {
+  link < @states.size and tables.supports(@states[link])
+}
+
+// Whether the states at this unit's outlet, its taps and its drain have come from the tables.
+pub spec fn Streams.has_worked_out(self, tables: Tables, unit: Unit) -> Bool {
+  @is_known(tables, unit.outlet) and match unit.kind {
+    :stage(_) => every tap in unit.side_outlets { @is_known(tables, tap) }
+    :closed_heater(_) => unit.side_outlets.first() is some(drain) and @is_known(tables, drain)
+    else => true
+  }
+}
+
 // Works out the states at a unit's outlets from those at its inlets.
 fn Streams.run(edit self, tables: Tables, places: [Place], unit: Unit) {
   proved require are_at(@states, places)
   claim are_at(@states, places)
+  claim if succeeds { @has_worked_out(tables, unit) }
+  claim every link in 0..places.size {
+    if (old self).is_known(tables, link) { @is_known(tables, link) }
+  }
 
   inlet = @states[unit.inlet]
   outlet = places[unit.outlet]
@@ -115,6 +132,10 @@ pub spec fn Streams.are_at_levels(self, plant: Plant, pressures: [F64]) -> Bool 
 pub fn solve(plant: Plant, tables: Tables, pressures: [F64]) -> Streams {
   claim if succeeds {
     result.are_at_levels(plant, pressures) and result.flows.size == plant.links.size
+  }
+
+  claim if succeeds {
+    every unit in plant.units { result.has_worked_out(tables, unit) }
   }
 
   places = plant.links.map(link => place(link, pressures))

@@ -27,6 +27,8 @@ pub data Tables { saturation: SaturationTable, superheated: SuperheatedTable }
 // Whether this state is at a pressure that its table has, and its phase is true to the saturation
 // table. Water only needs a row at a lower pressure, from which it's compressed.
 pub spec fn Tables.supports(self, state: State) -> Bool {
+  opaque
+
   boiling = @saturation.at(state.pressure)
   match state.phase {
     :subcooled => @saturation.starts_by(state.pressure) and not state.is_unknown()
