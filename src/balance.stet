@@ -164,20 +164,56 @@ pub spec fn Balance.keeps_to(self, plant: Plant, described: Design) -> Bool {
   }
 }
 
+// This goes by the phase that's printed, and not by `State.wetness`, which the check uses.
+spec fn is_dry_enough(exhaust: State, limit: F64) -> Bool {
+  match exhaust.phase {
+    :superheated => true
+    :saturated(quality) => 1.0 - quality <= limit
+    :subcooled => limit >= 1.0
+  }
+}
+
+// This goes by the enthalpy and the saturation table, whatever the phase says: the exhaust is short
+// of dry steam by no more than the limit's share of the heat that it takes to boil water.
+spec fn holds_enough_heat(tables: Tables, exhaust: State, limit: F64) -> Bool {
+  if tables.saturation.at(exhaust.pressure) is some(ends)
+      and ends.liquid.is_moderate()
+      and ends.vapor.is_moderate()
+      and ends.liquid.enthalpy <= ends.vapor.enthalpy
+      and 0.0 <= limit < 1.0 {
+    latent_heat = ends.vapor.enthalpy - ends.liquid.enthalpy
+    exhaust.point.enthalpy >= ends.vapor.enthalpy - limit * latent_heat - 1e-6
+  }
+}
+
+proof fn dry_steam_holds_heat(tables: Tables, exhaust: State, limit: F64) {
+  require tables.supports(exhaust), is_dry_enough(exhaust, limit)
+  claim holds_enough_heat(tables, exhaust, limit)
+}
+
+// Whether the pipe that leaves each of the design's stages passes this test.
+spec fn Balance.has_exhausts(self, plant: Plant, is_acceptable: fn(State) -> Bool) -> Bool {
+  every part in plant.design().parts {
+    if part.kind is :stage(_) {
+      any link, pipe in plant.design().pipes {
+        pipe.from == part.name
+          and link < @streams.states.size
+          and is_acceptable(@streams.states[link])
+      }
+    }
+  }
+}
+
 // The spec's rules for a design: pressures fall strictly along the turbine, no bleed or other flow
 // is negative, and no stage's exhaust is wetter than the user's limit.
 pub spec fn Balance.obeys_rules(self, plant: Plant) -> Bool {
-  states = @streams.states
   is_falling(@pressures)
     and @streams.are_at_levels(plant, @pressures)
-    and falls_along_turbine(plant, states)
+    and falls_along_turbine(plant, @streams.states)
     and @agrees_on_taps(plant)
+    and @streams.flows.size == plant.links.size
     and (every flow in @streams.flows { flow >= 0.0 })
-    and every unit in plant.units {
-      if unit.kind is :stage(_) {
-        unit.outlet < states.size and states[unit.outlet].wetness() <= plant.design().max_wetness
-      }
-    }
+    and @has_exhausts(plant, exhaust => is_dry_enough(exhaust, plant.design().max_wetness))
 }
 
 // `pressures` has one for each of the plant's levels.
@@ -194,6 +230,13 @@ pub fn solve(plant: Plant, tables: Tables, pressures: [F64]) -> Balance {
     every unit in plant.units { result.streams.has_worked_out(tables, unit) }
   }
 
+  claim if succeeds {
+    result.has_exhausts(
+      plant,
+      exhaust => holds_enough_heat(tables, exhaust, plant.design().max_wetness),
+    )
+  }
+
   check_falling(plant, pressures)
   streams = solver.solve(plant, tables, pressures)
   check_flows(plant, streams.flows)
@@ -201,6 +244,14 @@ pub fn solve(plant: Plant, tables: Tables, pressures: [F64]) -> Balance {
     check_wetness(plant, streams, unit)
     check_drains(plant, streams, unit)
     if not is_balanced(streams, unit) { fail Rejection.unbalanced(unit.name) }
+  }
+
+  prove every unit in plant.units {
+    if unit.kind is :stage(_) {
+      holds_enough_heat(tables, streams.states[unit.outlet], plant.design().max_wetness)
+    }
+  } by {
+    dry_steam_holds_heat(tables, streams.states[unit.outlet], plant.design().max_wetness)
   }
 
   energy = add_up(plant, streams)

@@ -48,6 +48,10 @@ fn main_loop(wired: Wiring) -> List<Part> {
 pub type Layout { pub readonly wired: Wiring, pub readonly around: List<Part> }
   claim every part in @around { @wired.design.has_part(part) }
 
+pub spec fn has_stage(parts: [Part], name: Str) -> Bool {
+  any part in parts { part.name == name and part.kind is :stage(_) }
+}
+
 // Where a part is on the main loop, or none for a tap or a drain pump.
 pub fn Layout.position(self, name: Str) -> Size? { @around.find_where(part => part.name == name) }
 
@@ -98,11 +102,22 @@ fn Layout.check_drain(self, position: Size) {
 }
 
 fn Layout.is_drain_pump(self, name: Str) -> Bool {
+  claim if result {
+    any part in @wired.design.parts { part.name == name and part.kind is :pump(_) }
+  }
+
   @around.any(part => @drain_pump(part) is some(pump) and pump.name == name)
 }
 
 pub fn Layout.new(take wired: Wiring) -> Layout {
   claim if succeeds { identical(result.wired, old wired) }
+
+  // No stage is left off the loop.
+  claim if succeeds {
+    every part in result.wired.design.parts {
+      if part.kind is :stage(_) { has_stage(result.around, part.name) }
+    }
+  }
 
   around = main_loop(wired)
   layout = Layout { wired, around }

@@ -37,6 +37,16 @@ pub type Plant {
     is_level_of(@layout.wired.design, @layout.wired.design.pipes[at], @levels, link.level)
   }
   claim runs_down_turbine(@links, @units, @bleeds)
+  claim every part in @layout.wired.design.parts {
+    if part.kind is :stage(_) {
+      any unit in @units { unit.is_stage(@layout.wired.design, part.name) }
+    }
+  }
+
+// Whether this is the unit of the stage with this name, and its outlet is the pipe that leaves it.
+pub spec fn Unit.is_stage(self, described: Design, name: Str) -> Bool {
+  @kind is :stage(_) and described.pipes.get(@outlet) is some(pipe) and pipe.from == name
+}
 
 // A pipe from the boiler, a stage or a tap is at the level that its part's line describes.
 spec fn is_level_of(described: Design, pipe: Pipe, pressures: [Level], level: Size) -> Bool {
@@ -130,6 +140,8 @@ fn level_of(wired: Wiring, pressures: [Level], pipe: Pipe) -> Size {
 }
 
 fn unit_of(wired: Wiring, pressures: [Level], part: Part) -> Unit {
+  claim if part.kind is :stage(_) { result.is_stage(wired.design, part.name) }
+
   var side_inlets = List<Size>(), side_outlets = List<Size>()
   if part.kind.is_heater() { side_inlets.push(wired.entering(part.name, :steam)) }
   for link, pipe in wired.design.pipes {
@@ -185,7 +197,13 @@ pub fn Plant.new(take described: Design) -> Plant {
   pressures = levels.along_turbine(layout)
 
   var units = List<Unit>()
-  for part in layout.around {
+  for at, part in layout.around {
+    invariant every done in layout.around[..at] {
+      if done.kind is :stage(_) {
+        any unit in units { unit.is_stage(wired.design, done.name) }
+      }
+    }
+
     units.push(unit_of(wired, pressures, part))
     if layout.drain_pump(part) is some(pump) { units.push(unit_of(wired, pressures, pump)) }
   }
