@@ -96,3 +96,17 @@ pub fn Book.tables(self) -> Tables {
   boiling = saturation.read(saturated)
   Tables { saturation: boiling, superheated: superheated.read(vapor, boiling) }
 }
+
+// Rows that are so close together that interpolation hardly matters.
+pub fn fine() -> Book {
+  boiling = List.filled_by(220, at => boiling_row(rounded(2.0 * 1.042.powi(at), 3)))
+  columns = List.filled_by(103, at => {
+    pressure = rounded(2.0 * 1.1.powi(at), 2)
+    coldest = if pressure > highest_boiling { 425.0 } else { if97.boiling_point(pressure) + 2.0 }
+    temperatures = List.filled_by(71, step => 10.0 * F64(step)).filter(degrees => degrees > coldest)
+    rows = temperatures.map(temperature => as_printed(if97.vapor(pressure, temperature)))
+    Column { pressure, rows, has_sat_row: false }
+  })
+
+  Book { boiling, columns }
+}

@@ -1,122 +1,263 @@
 // Solves a generated plant as a student would, one heater at a time from the boiler back, and with
 // IF97 in place of tables. It shares no code with the program.
-import ./balance
+import ./balance { Balance }
+import ./books
+import ./curve { Point }
 import ./if97
+import ./plant { Plant }
+import ./rejection { Rejection }
 import ./samples
-import ./trains {
-  Heater, Train, boiler_pressure, condenser_pressure, pump_efficiency, tap_pressure,
-}
+import ./steam { Tables }
+import ./trains { Heater, Station, Train }
 
-const throttle = if97.vapor(boiler_pressure, trains.boiler_temperature)
-
-fn isentropic_enthalpy(pressure: F64) -> F64 {
-  var cold = if97.boiling_point(pressure), hot = trains.boiler_temperature
-  dry = if97.vapor(pressure, cold)
-  if throttle.entropy < dry.entropy {
-    return dry.enthalpy - (cold + 273.15) * (dry.entropy - throttle.entropy)
-  }
-
+// Where between `low` and `high` a rising function reaches `value`.
+fn solve_for(value: F64, low: F64, high: F64, rising: fn(F64) -> F64) -> F64 {
+  var below = low, above = high
   for _ in 0..25 {
-    middle = (cold + hot) / 2.0
-    if if97.vapor(pressure, middle).entropy < throttle.entropy {
-      cold = middle
-    } else {
-      hot = middle
-    }
+    middle = (below + above) / 2.0
+    if rising(middle) < value { below = middle } else { above = middle }
   }
 
-  if97.vapor(pressure, cold).enthalpy
+  below
 }
 
-fn turbine_work_to(pressure: F64) -> F64 {
-  trains.stage_efficiency * (throttle.enthalpy - isentropic_enthalpy(pressure))
+// The steam at this pressure for which `known` gives `value`, and its wetness.
+fn steam_where(pressure: F64, value: F64, known: fn(Point) -> F64) -> (Point, F64) {
+  boiling = if97.boiling_point(pressure)
+  (dry, liquid) = (if97.vapor(pressure, boiling), if97.liquid(pressure, boiling))
+  if value >= known(dry) {
+    temperature = solve_for(value, boiling, 700.0, trial => known(if97.vapor(pressure, trial)))
+    return (if97.vapor(pressure, temperature), 0.0)
+  }
+
+  wetness = (known(dry) - value) / (known(dry) - known(liquid))
+  enthalpy = dry.enthalpy - wetness * (dry.enthalpy - liquid.enthalpy)
+  entropy = dry.entropy - wetness * (dry.entropy - liquid.entropy)
+  (Point { temperature: boiling, enthalpy, entropy }, wetness)
 }
 
-// The enthalpy of water that was boiling at one pressure, and has been pumped to another.
-fn water(from: F64, to: F64, efficiency: F64) -> F64 {
-  boiling = if97.boiling_point(from)
-  if97.liquid(from, boiling).enthalpy + if97.liquid_volume(from, boiling) * (to - from) / efficiency
+fn expanded(inlet: Point, pressure: F64, percent: F64) -> (Point, F64) {
+  ideal = steam_where(pressure, inlet.entropy, point => point.entropy).0
+  enthalpy = inlet.enthalpy - percent / 100.0 * (inlet.enthalpy - ideal.enthalpy)
+  steam_where(pressure, enthalpy, point => point.enthalpy)
+}
+
+// The enthalpy of water at this temperature and pressure, and its volume.
+fn water(temperature: F64, pressure: F64) -> (F64, F64) {
+  boils_at = solve_for(temperature, 0.0, 10.0, log => if97.boiling_point(log.exp())).exp()
+  volume = if97.liquid_volume(boils_at, temperature)
+  (if97.liquid(boils_at, temperature).enthalpy + volume * (pressure - boils_at), volume)
+}
+
+// The enthalpy of water at this temperature before and after a pump.
+fn pumped(temperature: F64, from: F64, to: F64, percent: F64) -> (F64, F64) {
+  (enthalpy, volume) = water(temperature, from)
+  (enthalpy, enthalpy + volume * (to - from) / (percent / 100.0))
 }
 
 // The pressure that the water is pumped to on its way out of heater `at`.
-fn line_pressure(train: [Heater], at: Int) -> F64 {
-  if train[..at].find_last_where(heater => heater is :open) is some(next) {
-    tap_pressure(next)
-  } else {
-    boiler_pressure
-  }
+fn line_pressure(station: Station, at: Int) -> F64 {
+  next = station.bleeds[..at].find_last_where(bleed => bleed.heater is :open)
+    else return station.pressure
+  station.tap_pressure(next)
 }
 
-// Returns the bleeds and the efficiency.
-fn model(train: [Heater]) -> (List<F64>, F64) {
-  count = train.size
-  work = List.filled_by(count, at => turbine_work_to(tap_pressure(at)))
-  condensate = List.filled_by(count, at => water(tap_pressure(at), tap_pressure(at), 1.0))
-  heated = List.filled_by(count, at => water(tap_pressure(at), line_pressure(train, at), 1.0))
-  pumped =
-    List.filled_by(count, at => water(tap_pressure(at), line_pressure(train, at), pump_efficiency))
+// The enthalpies of the steam, and the wetness of each stage's exhaust.
+data Turbine { inlets: List<F64>, exhausts: List<F64>, taps: List<F64>, wetness: List<F64> }
 
-  // What each heater passes on toward the boiler, and last what the condenser's pump does.
-  var passed = List.filled_by(count, at => if train[at] is :open { pumped[at] } else { heated[at] })
-  passed.push(water(condenser_pressure, line_pressure(train, count), pump_efficiency))
+fn turbine_of(station: Station) -> Turbine {
+  var turbine = Turbine { inlets: [], exhausts: [], taps: [], wetness: [] }
+  var steam =
+    if97.vapor(station.pressure, station.temperature else if97.boiling_point(station.pressure))
+  for number, stage in station.stages {
+    for at, bleed in station.bleeds {
+      if bleed.stage != number { continue }
+      turbine.taps.push(expanded(steam, station.tap_pressure(at), stage.efficiency).0.enthalpy)
+    }
 
-  var bleeds = List.filled(count, 0.0)
-  for _ in 0..10 {
-    var feed = 1.0, drains = 0.0, drain_heat = 0.0
-    for at, heater in train {
-      steam = throttle.enthalpy - work[at]
-      inlet = passed[at + 1]
-      if heater is :open {
-        bleeds[at] =
-          (feed * (condensate[at] - inlet) - (drain_heat - drains * inlet)) / (steam - inlet)
-      } else {
-        rise = heated[at] - inlet
-        bypass = if heater is :pumped_forward { rise } else { 0.0 }
-        from_drains = drain_heat - drains * (condensate[at] - bypass)
-        bleeds[at] = (feed * rise - from_drains) / (steam - condensate[at] + bypass)
-      }
-
-      shell = drains + bleeds[at]
-      if heater is :pumped_forward {
-        passed[at] = heated[at] + shell / feed * (pumped[at] - heated[at])
-      }
-
-      if heater is :open | :pumped_forward { feed -= shell }
-      drains = if heater is :drains_back { shell } else { 0.0 }
-      drain_heat = drains * condensate[at]
+    (exhaust, wetness) = expanded(steam, stage.exhaust, stage.efficiency)
+    turbine.inlets.push(steam.enthalpy)
+    turbine.exhausts.push(exhaust.enthalpy)
+    turbine.wetness.push(wetness)
+    steam = if stage.reheat is some(temperature) {
+      if97.vapor(stage.exhaust, temperature)
+    } else {
+      exhaust
     }
   }
 
-  (bleeds, 1.0 - heat_out(train, bleeds, condensate) / (throttle.enthalpy - passed[0]))
+  turbine
 }
 
-// The program adds up work, so the model goes the other way and adds up the heat that's lost.
-fn heat_out(train: [Heater], bleeds: [F64], condensate: [F64]) -> F64 {
-  hotwell = water(condenser_pressure, condenser_pressure, 1.0)
-  exhaust = throttle.enthalpy - turbine_work_to(condenser_pressure)
-  var lost = (1.0 - bleeds.sum()) * (exhaust - hotwell), shell = 0.0
-  for at, heater in train {
-    shell += bleeds[at]
-    if heater is :drains_to_condenser or (heater is :drains_back and at + 1 == train.size) {
-      lost += shell * (condensate[at] - hotwell)
+// The temperature of the condensate that leaves heater `at`, whose feedwater comes in as `inlet`.
+fn drain_temperature(station: Station, at: Int, inlet: F64) -> F64 {
+  condensing = if97.boiling_point(station.tap_pressure(at))
+  if station.bleeds[at].heater is :open { return condensing }
+  approach = station.bleeds[at].dca else return condensing
+  line = line_pressure(station, at)
+  min(condensing, approach + solve_for(inlet, 10.0, 330.0, trial => water(trial, line).0))
+}
+
+// `passed` is what each heater passes on toward the boiler, and last what the condenser's pump
+// does. `drained` is the heat that drains give up in the condenser.
+data FeedLine { bleeds: List<F64>, passed: List<F64>, pump_work: F64 = 0.0, drained: F64 = 0.0 }
+
+// Goes once from the boiler back, taking each heater's incoming water from the pass before.
+fn FeedLine.pass(edit self, station: Station, taps: [F64]) {
+  condenser = station.condenser_pressure()
+  count = station.bleeds.size
+  (hotwell, first) = pumped(
+    if97.boiling_point(condenser),
+    condenser,
+    line_pressure(station, count),
+    station.pump_efficiency,
+  )
+  @passed[count] = first
+  @pump_work = 0.0
+  @drained = 0.0
+
+  var feed = 1.0, drains = 0.0, drain_heat = 0.0
+  for at, bleed in station.bleeds {
+    (steam, inlet) = (taps[at], @passed[at + 1])
+    (pressure, line) = (station.tap_pressure(at), line_pressure(station, at))
+    (drain, raised) =
+      pumped(drain_temperature(station, at, inlet), pressure, line, bleed.pump_efficiency)
+    heated = water(if97.boiling_point(pressure) - bleed.ttd, line).0
+    if bleed.heater is :open {
+      @bleeds[at] = (feed * (drain - inlet) - (drain_heat - drains * inlet)) / (steam - inlet)
+    } else {
+      rise = heated - inlet
+      bypass = if bleed.heater is :pumped_forward { rise } else { 0.0 }
+      from_drains = drain_heat - drains * (drain - bypass)
+      @bleeds[at] = (feed * rise - from_drains) / (steam - drain + bypass)
     }
 
-    if heater is not :drains_back { shell = 0.0 }
+    shell = drains + @bleeds[at]
+    @passed[at] = heated
+    drains = 0.0
+    match bleed.heater {
+      :open => {
+        @passed[at] = raised
+        @pump_work += feed * (raised - drain)
+        feed -= shell
+      }
+      :pumped_forward => {
+        @passed[at] += shell / feed * (raised - heated)
+        @pump_work += shell * (raised - drain)
+        feed -= shell
+      }
+      :drains_back if at + 1 < count => drains = shell
+      :drains_back | :drains_to_condenser => @drained += shell * (drain - hotwell)
+    }
+
+    drain_heat = drains * drain
   }
 
-  lost
+  @pump_work += feed * (first - hotwell)
+}
+
+pub data Answer { bleeds: List<F64>, wetness: List<F64>, efficiency: F64 }
+
+pub fn by_hand(station: Station) -> Answer {
+  turbine = turbine_of(station)
+  count = station.bleeds.size
+  var line = FeedLine { bleeds: List.filled(count, 0.0), passed: List.filled(count + 1, 400.0) }
+  for _ in 0..10 { line.pass(station, turbine.taps) }
+
+  // The program adds up work, so the model goes the other way and adds up heat.
+  var flow = 1.0, heat_in = turbine.inlets[0] - line.passed[0]
+  for number, exhaust in turbine.exhausts {
+    for at, bleed in station.bleeds {
+      if bleed.stage == number { flow -= line.bleeds[at] }
+    }
+
+    if turbine.inlets.get(number + 1) is some(next) { heat_in += flow * (next - exhaust) }
+  }
+
+  condenser = station.condenser_pressure()
+  hotwell = water(if97.boiling_point(condenser), condenser).0
+  heat_out = flow * (turbine.exhausts[station.stages.size - 1] - hotwell) + line.drained
+  shaft = heat_in - heat_out + line.pump_work
+  electricity = shaft * station.generator_efficiency / 100.0 - line.pump_work
+  fuel = heat_in / (station.boiler_efficiency / 100.0)
+  Answer { bleeds: line.bleeds, wetness: turbine.wetness, efficiency: electricity / fuel }
+}
+
+// How far the program may be from the model, which is all down to interpolation in its tables.
+pub data Tolerance { bleed: F64, wetness: F64, efficiency: F64 }
+
+// For the example tables, at any pressures.
+pub const usual = Tolerance { bleed: 0.0006, wetness: 0.001, efficiency: 0.0003 }
+
+pub fn expect_agreement(station: Station, plant: Plant, solved: Balance, tolerance: Tolerance) {
+  answer = by_hand(station)
+  expect plant.bleeds.size == answer.bleeds.size
+  for at, bleed in plant.bleeds {
+    expect solved.streams.flows[bleed.link].is_near(answer.bleeds[at], tolerance.bleed)
+  }
+
+  for at, stage in plant.units.filter(unit => unit.kind is :stage(_)) {
+    wetness = solved.streams.states[stage.outlet].wetness()
+    expect wetness.is_near(answer.wetness[at], tolerance.wetness)
+  }
+
+  expect solved.efficiency.is_near(answer.efficiency, tolerance.efficiency)
+
+  energy = solved.energy
+  expect (energy.heat_in + energy.pumps).is_near(energy.turbine + energy.heat_out, 1e-6)
 }
 
 test "any train of heaters has the model's bleeds and efficiency" (train: Train) {
   plant = trains.plant_with(train)
   solved = balance.solve(plant, samples.tables, plant.described_pressures())
-  (bleeds, efficiency) = model(train)
-  for at, bleed in plant.bleeds {
-    expect solved.streams.flows[bleed.link].is_near(bleeds[at], 0.0003)
+  tolerance = Tolerance { ..usual, bleed: 0.0003, efficiency: 0.0001 }
+  expect_agreement(trains.plain(train), plant, solved, tolerance)
+}
+
+// The station has the model's answer, or is rejected for a fault that the model finds too. Returns
+// whether it was accepted.
+fn compare(station: Station, tables: Tables, tolerance: Tolerance) -> Bool {
+  plant = station.plant()
+  solved = balance.solve(plant, tables, plant.described_pressures()) catch Rejection(reason) {
+    answer = by_hand(station)
+    limit = station.max_wetness / 100.0
+    expect match reason {
+      :negative_flow(_, _) => answer.bleeds.any(bleed => bleed < tolerance.bleed)
+      :too_wet(_, _, _) => answer.wetness.any(wetness => wetness > limit - tolerance.wetness)
+      else => false
+    }
+
+    return false
   }
 
-  expect solved.efficiency.is_near(efficiency, 0.0001)
+  expect_agreement(station, plant, solved, tolerance)
+  true
+}
 
-  energy = solved.energy
-  expect (energy.heat_in + energy.pumps).is_near(energy.turbine + energy.heat_out, 1e-6)
+test "any station has the model's answer, or a fault that the model finds too" (seed: u64) {
+  _ = compare(trains.draw(seed, 5), samples.tables, usual)
+}
+
+fn features(station: Station) -> List<Bool> {
+  closed = station.bleeds.filter(bleed => bleed.heater is not :open)
+  [
+    station.stages.size == 3,
+    station.stages.any(stage => stage.reheat is not none),
+    station.temperature is none or station.pressure > 22_064.0,
+    station.bleeds.any(bleed => bleed.pressure is none),
+    closed.any(bleed => bleed.ttd > 0.0),
+    closed.any(bleed => bleed.dca is not none and bleed.heater is :pumped_forward),
+    closed.any(bleed => bleed.dca is not none and bleed.heater is :drains_back),
+  ] + Heater.all.map(heater => station.bleeds.any(bleed => bleed.heater == heater))
+}
+
+test "with fine tables the answers are much closer, whichever two features meet" {
+  set_time_limit(120s)
+  tables = books.fine().tables()
+  tight = Tolerance { bleed: 0.0001, wetness: 0.0002, efficiency: 0.00005 }
+  stations = List.filled_by(600, seed => trains.draw(u64(seed), 5))
+  accepted = stations.filter(station => compare(station, tables, tight)).map(features)
+  for one in 0..accepted[0].size {
+    for other in 0..=one { expect accepted.count(has => has[one] and has[other]) >= 5 }
+  }
 }
