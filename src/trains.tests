@@ -42,6 +42,21 @@ pub fn Station.tap_pressure(self, at: Int) -> F64 {
 
 pub fn Station.condenser_pressure(self) -> F64 { @stages[@stages.size - 1].exhaust }
 
+// Moves each free tap and exhaust to the pressure that's given for its name, and nothing else.
+pub fn Station.with_free_pressures(self, pressure_after: fn(Str) -> F64) -> Station {
+  var moved = copy self
+  for edit bleed in moved.bleeds {
+    if bleed.is_fixed { continue }
+    if bleed.pressure is none {
+      moved.stages[bleed.stage].exhaust = pressure_after("s{bleed.stage}")
+    } else {
+      bleed.pressure = pressure_after("t{bleed.number}")
+    }
+  }
+
+  moved
+}
+
 // One stage, and heaters with no temperature differences.
 pub fn plain(train: [Heater]) -> Station {
   bleeds = List.filled_by(train.size, at => {

@@ -1,6 +1,8 @@
+import ./model
 import ./plant_file
+import ./rejection { Rejection }
 import ./samples { tables }
-import ./trains
+import ./trains { Station }
 
 fn best_of(plant: Plant) -> Balance {
   described = balance.solve(plant, tables, plant.described_pressures())
@@ -73,4 +75,61 @@ test "a fixed tap inside a stage stays where it is in every row, as do the ends 
 test "a fixed exhaust stays where it is, even in the rows that don't have its tap" {
   text = samples.text("pumped-drain.plant").replace("=exhaust", "=exhaust fixed")
   expect pressures_in_rows(text, ["hp"]) == ["4000", "4000", "4000"]
+}
+
+// The station with only these heaters, as NOTES.md describes it.
+fn with_heaters(station: Station, kept: [Text]) -> Station {
+  var smaller = Station { ..station, bleeds: [] }
+  for bleed in station.bleeds.reversed() {
+    if kept.has("h{bleed.number}") {
+      smaller.bleeds.insert(0, bleed)
+    } else if bleed.heater is :open {
+      if smaller.bleeds.find_where(other => other.heater is :open) is some(before) {
+        smaller.bleeds[before].pump_efficiency = bleed.pump_efficiency
+      } else {
+        smaller.pump_efficiency = bleed.pump_efficiency
+      }
+    }
+  }
+
+  smaller
+}
+
+fn pressure_after(cycle: Cycle, name: Str) -> F64 {
+  cycle.best.streams.states[cycle.plant.layout.wired.leaving(name, :main)].pressure
+}
+
+test "each row of any station's table has the model's answer for just those heaters" (seed: u64) {
+  set_time_limit(120s)
+  station = trains.draw(seed, 3)
+  plant = station.plant()
+  best = best_of(plant) catch Rejection(_) { return }
+  found = study(plant, tables, best)
+  added = found.additions.map(addition => copy addition.heater)
+  expect added.sorted() == station.bleeds.map(bleed => "h{bleed.number}")
+
+  for count, row in [found.without_heaters] + found.additions.map(addition => addition.cycle) {
+    cycle = row else continue
+
+    // The model takes only the free pressures from the row, and all the rest from the station.
+    moved = station.with_free_pressures(name => {
+      is_there = cycle.plant.design().parts.any(part => part.name == name)
+      if is_there { pressure_after(cycle, name) } else { 0.0 }
+    })
+
+    model.expect_agreement(
+      with_heaters(moved, added[..count]),
+      cycle.plant,
+      cycle.best,
+      model.usual,
+    )
+  }
+}
+
+// Here the top heater's drain is more than the bottom one can take, and neither tap may move.
+test "a row that could only pass by moving a fixed tap is rejected" {
+  var station = trains.plain([:drains_back, :open, :open, :open, :drains_back])
+  for edit bleed in station.bleeds { bleed.is_fixed = true }
+  plant = station.plant()
+  expect best_with(plant, tables, best_of(plant), ["h0", "h4"]) is none
 }
