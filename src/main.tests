@@ -1,6 +1,8 @@
 // These tests run the real main on a simulated machine.
-import server/scenarios { CommandResult, run_command, start_command }
+import server/scenarios { CommandResult, run_command, start_command, write_file }
+import ./audit
 import ./samples
+import ./trains
 
 const textbook = samples.text("reheat.plant")
 const reports = embed "../test/reports/"
@@ -23,6 +25,32 @@ test "the textbook plant's whole report" with scenarios {
     expect run_command("--as-described plant sat sup")
       == CommandResult { stdout: report_named("as-described.txt") }
     expect run_command("plant sat sup") == CommandResult { stdout: report_named("reheat.txt") }
+  })
+}
+
+test "any station's printed report obeys the rules, and its pressures can be put back" (seed: u64)
+    with scenarios {
+  set_time_limit(120s)
+  station = trains.draw(seed, 3)
+  with_plant(station.text(), () => {
+    before = run_command("--as-described plant sat sup")
+    full = run_command("plant sat sup")
+    if before.exit_code != 0 {
+      expect before.exit_code == 1 and before.stdout == "" and full == before
+      return
+    }
+
+    audit.check_design(station, before.stdout, "as described")
+    if station.bleeds.is_empty() {
+      expect full == before
+      return
+    }
+
+    optimized = audit.optimized_station(station, full.stdout)
+    audit.check_design(optimized, full.stdout, "optimized")
+    write_file("plant", optimized.text())
+    after = run_command("--as-described plant sat sup")
+    audit.check_comparison(full.stdout, before.stdout, after.stdout)
   })
 }
 

@@ -1,0 +1,138 @@
+// Checks the rules in NOTES.md against a printed report and the plant file alone, as a student
+// could. The proofs stop at the values that the report is made from.
+import ./model
+import ./trains { Station }
+
+// A line of the table of states. `flow` is a share of the boiler's.
+data Connection { outlet: Text, inlet: Text, flow: F64, pressure: F64, enthalpy: F64, wetness: F64 }
+
+fn number(word: Str) -> F64 { word.to_float() else panic("the report has a number here") }
+
+// The words of each row of the section whose title begins like this.
+fn rows_of(report: Str, title: Str) -> List<List<Text>> {
+  section = report.split_text("\n\n").first_where(part => part.starts_with(title))
+    else panic("the report has this section")
+  section.lines()[2..].map(line => line.words().map(word => copy word))
+}
+
+fn connections_in(report: Str) -> List<Connection> {
+  rows_of(report, "State at each").map(row => Connection {
+    outlet: row[0],
+    inlet: row[2],
+    flow: number(row[3]) / 100.0,
+    pressure: number(row[4]),
+    enthalpy: number(row[6]),
+    wetness: match row[8..].join(" ") {
+      "superheated" | "saturated vapor" => 0.0
+      "liquid" | "saturated liquid" => 1.0
+      else => 1.0 - number(row[row.size - 1])
+    },
+  })
+}
+
+fn leaving(connections: [Connection], outlet: Str) -> read Connection {
+  connections.first_where(connection => connection.outlet == outlet) else panic("it's printed")
+}
+
+// Each pipe in the plant file is printed once, and no other is.
+fn check_pipes(station: Station, connections: [Connection]) {
+  var pipes = List<Text>()
+  file = station.text()
+  for line in file.lines() {
+    ends = line.split_text(" -> ").list()
+    for at in 1..ends.size { pipes.push("{ends[at - 1]} {ends[at]}") }
+  }
+
+  expect connections.map(pipe => "{pipe.outlet} {pipe.inlet}").sorted() == pipes.sorted()
+}
+
+// `station` has the pressures that should be printed.
+fn check_turbine(station: Station, connections: [Connection]) {
+  expect leaving(connections, "boiler").pressure == station.pressure
+  expect leaving(connections, "condenser").pressure == station.condenser_pressure()
+
+  var inlet = station.pressure, last_tap = station.pressure
+  for position, stage in station.stages {
+    exhaust = leaving(connections, "s{position}")
+    expect exhaust.pressure == stage.exhaust and exhaust.pressure < inlet
+    expect exhaust.wetness <= station.max_wetness / 100.0 + 1e-12
+    for at, bleed in station.bleeds {
+      if bleed.stage != position { continue }
+      tap = leaving(connections, "t{bleed.number}").pressure
+      expect tap == station.tap_pressure(at) and tap < min(inlet, last_tap)
+      expect if bleed.pressure is none { tap == exhaust.pressure } else { tap > exhaust.pressure }
+      last_tap = tap
+    }
+
+    inlet = exhaust.pressure
+  }
+}
+
+// The part that an outlet or an inlet belongs to. A tap's steam leaves its stage.
+fn part_of(station: Station, end: Str) -> Text {
+  bleed = station.bleeds.first_where(bleed => end == "t{bleed.number}") else return end.cut('.').0
+  "s{bleed.stage}"
+}
+
+// The tolerances are what rounding each printed flow and enthalpy could add up to.
+fn check_balances(station: Station, connections: [Connection]) {
+  expect connections.all(connection => connection.flow >= 0.0)
+  for part in connections.map(connection => part_of(station, connection.inlet)) {
+    var mass = 0.0, energy = 0.0, mass_error = 1e-9, energy_error = 0.0
+    for pipe in connections {
+      for (end, sign) in [(pipe.inlet, 1.0), (pipe.outlet, -1.0)] {
+        if part_of(station, end) != part { continue }
+        mass += sign * pipe.flow
+        energy += sign * pipe.flow * pipe.enthalpy
+        mass_error += 0.00005
+        energy_error += 0.00005 * pipe.enthalpy + 0.05 * pipe.flow
+      }
+    }
+
+    expect mass.is_near(0.0, mass_error)
+    if part.starts_with("h") or part.starts_with("m") { expect energy.is_near(0.0, energy_error) }
+  }
+}
+
+fn efficiency_in(report: Str, title: Str) -> F64 {
+  (_, some(rest)) = report.cut_text("Overall efficiency, {title}: ") else panic("it's printed")
+  number(rest.cut('%').0) / 100.0
+}
+
+// The station at the printed pressures of its free taps. All else is as it was described.
+pub fn optimized_station(described: Station, report: Str) -> Station {
+  connections = connections_in(report)
+  described.with_free_pressures(name => leaving(connections, name).pressure)
+}
+
+// Checks the table of states, and the efficiency that has this title.
+pub fn check_design(station: Station, report: Str, title: Str) {
+  connections = connections_in(report)
+  check_pipes(station, connections)
+  check_turbine(station, connections)
+  check_balances(station, connections)
+  by_hand = model.by_hand(station).efficiency
+  expect efficiency_in(report, title).is_near(by_hand, model.usual.efficiency)
+}
+
+// Checks the rest of the full report against the reports that `--as-described` prints, for the
+// plant as it was described and at its optimized pressures.
+pub fn check_comparison(report: Str, before: Str, after: Str) {
+  expect rows_of(report, "State at each") == rows_of(after, "State at each")
+  expect rows_of(report, "Energy") == rows_of(after, "Energy")
+
+  optimized = efficiency_in(report, "optimized")
+  expect optimized == efficiency_in(after, "as described")
+  expect optimized >= efficiency_in(report, "as described")
+  expect efficiency_in(report, "as described") == efficiency_in(before, "as described")
+  worth = rows_of(report, "What each")
+  expect number(worth[worth.size - 1][2]) / 100.0 == optimized
+
+  for row in rows_of(report, "Bleed pressures").filter(row => row[1] != "can't") {
+    for (column, states) in [(2, connections_in(before)), (4, connections_in(after))] {
+      tap = leaving(states, row[0])
+      expect tap.inlet == "{row[1]}.steam"
+      expect (number(row[column]), number(row[column + 1]) / 100.0) == (tap.pressure, tap.flow)
+    }
+  }
+}
