@@ -13,6 +13,16 @@ pub type Wiring { pub readonly design: Design }
         == if part.kind.has_outlet(outlet) { 1 } else { 0 }
     }
   }
+  // One pipe ends at each main and steam inlet.
+  claim every part in @design.parts {
+    every inlet in [Inlet.main, Inlet.steam] {
+      if part.kind.has_inlet(inlet) {
+        @design.pipes.count(pipe => pipe.to == part.name and pipe.inlet == inlet) == 1
+      }
+    }
+  }
+  // Each pipe starts at a part.
+  claim every pipe in @design.pipes { @design.parts.any(part => part.name == pipe.from) }
   // Each pipe ends at one part, which has that inlet.
   claim every pipe in @design.pipes {
     @design.parts.count(part => part.name == pipe.to and part.kind.has_inlet(pipe.inlet)) == 1
@@ -20,6 +30,9 @@ pub type Wiring { pub readonly design: Design }
 
 fn check_names(plant: Design) {
   claim if succeeds { plant.has_unique_names() }
+  claim if succeeds {
+    every pipe in plant.pipes { plant.parts.any(part => part.name == pipe.from) }
+  }
 
   for at, part in plant.parts {
     if plant.parts[..at].any(earlier => earlier.name == part.name) {
