@@ -78,10 +78,6 @@ fn check_falling(plant: Plant, pressures: [F64]) {
   claim if succeeds { is_falling(pressures) }
 
   for at in 1..pressures.size {
-    invariant every later in 0..min(at, pressures.size) {
-      every earlier in 0..later { pressures[later] < pressures[earlier] }
-    }
-
     if not (pressures[at] < pressures[at - 1]) {
       fail Rejection.not_falling(
         Place { name: plant.levels[at - 1].label, pressure: pressures[at - 1] },

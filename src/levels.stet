@@ -10,6 +10,8 @@ pub data Level { owner: Text, label: Text, described: F64, tap: Text?, is_free: 
 
 // A level starts at the pressure that the student wrote, and is only free if they left it free.
 pub spec fn Level.follows(self, design: Design) -> Bool {
+  opaque
+
   design.gives(@owner, @described)
     and (if @is_free { design.frees(@owner) })
     and if @tap is some(name) {
@@ -32,6 +34,17 @@ fn taps_of(layout: Layout, stage: Str) -> List<(Part, Tap)> {
 }
 
 fn exhaust_level(part: Part, stage: Stage, next: Part, taps: [(Part, Tap)]) -> Level {
+  claim if succeeds
+      and part.kind is :stage(own)
+      and identical(own, stage)
+      and (every (_, tap) in taps { tap.pressure is none }) {
+    every design: Design {
+      if design.has_part(part) and design.has_part(next) and are_taps_of(design, part.name, taps) {
+        result.follows(design)
+      }
+    }
+  }
+
   if next.kind is :condenser(described) {
     if stage.exhaust is not none {
       fail mistake.on_line(

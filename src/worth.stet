@@ -46,8 +46,17 @@ fn best_with(plant: Plant, tables: Tables, best: Balance, kept: [Text]) -> Cycle
     if plant.levels[original].is_free { free.push(at) }
   }
 
+  // What follows moves only the levels in `free`, so these two facts keep the others in place.
+  prove smaller.is_allowed_by(plant.design(), pressures)
+  prove every at in free {
+    at < smaller.levels.size and plant.design().frees(smaller.levels[at].owner)
+  }
+
   start = try optimizer.acceptable_near(smaller, tables, pressures, free)
   optimized = optimizer.optimize(smaller, tables, start, free)
+
+  // The rule about the levels gives the one about the connections.
+  prove smaller.is_allowed_by(plant.design(), optimized.pressures)
   Cycle { plant: smaller, best: optimized }
 }
 
@@ -73,11 +82,7 @@ pub fn study(plant: Plant, tables: Tables, best: Balance) -> Study {
 
   whole: Cycle? = Cycle { plant, best }
   prove is_fair(whole, plant.design())
-  for heater in waiting {
-    invariant every addition in additions { is_fair(addition.cycle, plant.design()) }
-
-    additions.push(Addition { heater, cycle: whole })
-  }
+  for heater in waiting { additions.push(Addition { heater, cycle: whole }) }
 
   Study { without_heaters: best_with(plant, tables, best, []), additions }
 }
