@@ -6,7 +6,9 @@ import ./sheet
 // Water and steam at their boiling point. The volume is in m3/kg.
 pub data Saturation { pressure: F64, liquid: Point, vapor: Point, liquid_volume: F64 }
 
-pub type SaturationTable { rows: List<Saturation> }
+// Nearly every lookup searches the rows' pressures, so they're kept in a list of their own.
+pub type SaturationTable { rows: List<Saturation>, pressures: List<F64> }
+  claim identical(@pressures, @rows.map(row => row.pressure))
 
 fn read_row(row: sheet.Row) -> Saturation {
   temperature = row.temperature()
@@ -45,7 +47,8 @@ pub fn read(text: Str) -> SaturationTable {
     rows.push(next)
   }
 
-  SaturationTable { rows }
+  pressures = rows.map(row => row.pressure)
+  SaturationTable { rows, pressures }
 }
 
 // Whether this pressure is from that of the table's first row to that of its last.
@@ -57,7 +60,7 @@ pub fn SaturationTable.at(self, pressure: F64) -> Saturation? {
   claim (result is not none) == @covers(pressure)
   claim if result is some(boiling) { identical(boiling.pressure, pressure) }
 
-  (low, high) = try curve.bracket(@rows.map(row => row.pressure), pressure)
+  (low, high) = try curve.bracket(@pressures, pressure)
   below = @rows[low]
   above = @rows[high]
   share = curve.log_share_of(below.pressure, above.pressure, pressure)
