@@ -8,6 +8,8 @@
 - **Does a trial outside the tables stop the whole search?** No. It stops that trial's solve, and
   the report names the state if it's what holds a pressure where it is.
 - **Which exhaust does the wetness limit cover?** Every stage's, and not only the last one's.
+- **Is compressed water above the saturation table's last pressure "outside the tables"?** No, if
+  its temperature is in that table. Otherwise no supercritical plant could be solved.
 
 ## Rules that must always hold
 1. Every outlet connects to exactly one inlet.
@@ -16,6 +18,8 @@
 4. No property is guessed from beyond my tables. A state outside them stops the solve and is named.
 5. In what I'm shown, mass and energy balance at every part.
 6. The optimized design is never worse than the one that I described.
+7. Only a tap that isn't `fixed`, or the exhaust that it bleeds, is ever moved from the pressure
+   that I wrote. Each row of the table of worth comes from a design that obeys rules 1 to 5 and this.
 
 ## Other rules that a user would notice
 - There's one loop, with one boiler and one condenser. Nothing runs in parallel, and a tap feeds one
@@ -38,6 +42,7 @@
   next heater back. Where an open heater is missing, the pump after it does the work of both. An
   exhaust that the optimizer may move stays free in every row.
 - A superheated row whose T_C is "sat", or within 1 K of boiling, gives way to the saturation table.
-  Between two isobars, only the temperatures that both reach are inside the tables, though if both
-  start at boiling, so does the steam between them. Where isobars are so far apart that their blend
-  has less enthalpy or entropy than dry steam, or loses either as it's heated, it's outside the tables.
+- Between two isobars, only the temperatures that both reach are inside the tables, though if both
+  start at boiling, so does the steam between them.
+- Where isobars are so far apart that their blend has less enthalpy or entropy than dry steam, or
+  loses either as it's heated, that steam is outside the tables.
