@@ -20,3 +20,12 @@ test "a closed heater whose drain is pumped forward" {
   expect bleeds[0].is_near((1087.4 - 655.9) / (3154.0 - 655.9), 0.0005)
   expect bleeds[1].is_near((1.0 - bleeds[0]) * (640.1 - 192.3) / (3013.6 - 192.3), 0.0005)
 }
+
+test "a drain that's pumped into an open heater does what it would in a mixer just before it" {
+  moved = samples.text("station.plant")
+    .replace("h2 -> mixer -> h3", "h2 -> h3")
+    .replace("h4 -> deaerator", "h4 -> mixer -> deaerator")
+  into_mixer = bleeds_of(moved)
+  into_heater = bleeds_of(moved.replace("mixer.drains", "deaerator.drains"))
+  for at, bleed in into_mixer { expect bleed > 0.0 and bleed.is_near(into_heater[at], 1e-9) }
+}
