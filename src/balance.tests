@@ -106,6 +106,19 @@ test "a plant that makes no electricity is rejected" {
     == "the pumps would use all that the generator makes"
 }
 
+// The student meant 75%. At 25 MPa, the saturation table has no boiling point to stop at.
+test "a pump that would turn its water to steam is rejected, even above the saturation table" {
+  supercritical = rankine
+    .replace("8MPa temperature=saturated", "25MPa temperature=540C")
+    .replace("pump p efficiency=100%", "pump p efficiency=0.75%")
+  expect outcome(supercritical) == "the feedwater would boil in p -> b at 25000 kPa"
+
+  drained = samples.text("pumped-drain.plant")
+    .replace("=15MPa", "=25MPa")
+    .replace("pump3      efficiency=100%", "pump3 efficiency=1.2%")
+  expect outcome(drained) == "the feedwater would boil in pump3 -> mixer.drains at 25000 kPa"
+}
+
 test "a drain can't run to a higher pressure" {
   crossed = samples.text("reheat.plant")
     .replace("pump2 -> heater", "pump2 -> first -> heater")
