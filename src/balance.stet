@@ -25,6 +25,9 @@ pub type Balance {
 }
   claim @efficiency > 0.0
 
+  // The plant burns fuel and makes electricity. Two negative amounts would have a positive ratio.
+  claim @energy.fuel > 0.0 and @energy.electricity > 0.0
+
 // Both are for each kg from the boiler, and far below anything that's printed.
 const mass_tolerance = 1e-9
 const energy_tolerance = 1e-6

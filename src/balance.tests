@@ -1,5 +1,6 @@
 import ./plant_file
 import ./samples
+import ./trains
 
 fn balance_of(text: Str) -> Balance {
   plant = Plant(plant_file.read(text))
@@ -117,6 +118,34 @@ test "a pump that would turn its water to steam is rejected, even above the satu
     .replace("=15MPa", "=25MPa")
     .replace("pump3      efficiency=100%", "pump3 efficiency=1.2%")
   expect outcome(drained) == "the feedwater would boil in pump3 -> mixer.drains at 25000 kPa"
+}
+
+test "however poor its pumps, a station that's accepted has only water in its feed line" {
+  var station = trains.draw(u64(each(0..100)), 3)
+  poor = each(0..=3)
+  for step in 0..60 {
+    percent = 0.2 * 1.1.powi(step)
+    if edit station.bleeds.get(poor) is some(bleed) {
+      bleed.pump_efficiency = percent
+    } else {
+      station.pump_efficiency = percent
+    }
+
+    plant = station.plant()
+    solved = solve(plant, samples.tables, plant.described_pressures()) catch _ { continue }
+    for unit in plant.units {
+      if unit.kind is :boiler(_) | :stage(_) | :reheater(_) { continue }
+      for link in unit.side_outlets + [unit.outlet] {
+        expect solved.streams.states[link].wetness() == 1.0
+      }
+    }
+
+    // No engine beats Carnot's, between the same two temperatures.
+    kelvins = solved.streams.states
+      .map(state => state.point.temperature + 273.15)
+      .sorted_by(kelvin => kelvin)
+    expect solved.efficiency < 1.0 - kelvins[0] / kelvins[kelvins.size - 1]
+  }
 }
 
 test "a drain can't run to a higher pressure" {

@@ -28,8 +28,18 @@ fn boiling_at(tables: Tables, place: Place) -> Saturation {
   tables.saturation.at(place.pressure) else fail Rejection.no_saturation(place)
 }
 
+spec fn is_water(state: State) -> Bool {
+  match state.phase {
+    :subcooled => true
+    :saturated(quality) => not (quality > 0.0)
+    :superheated => false
+  }
+}
+
 // Looks up feedwater, which has to stay liquid.
 pub fn water(tables: Tables, place: Place, property: Property, value: F64) -> State {
+  claim if succeeds { is_water(result) }
+
   if tables.saturation.at(place.pressure) is some(boiling)
       and value > boiling.liquid.get(property) {
     fail Rejection.boils(place)
@@ -67,6 +77,8 @@ pub fn condense(tables: Tables, outlet: Place) -> State {
 }
 
 pub fn pump(tables: Tables, name: Str, inlet: State, efficiency: F64, outlet: Place) -> State {
+  claim if succeeds { is_water(result) }
+
   if outlet.pressure < inlet.pressure {
     fail Rejection.pump_lowers(name, inlet.pressure, outlet.pressure)
   }
@@ -90,6 +102,8 @@ pub fn heat_closed(
   outlet: Place,
   drain: Place,
 ) -> (State, State) {
+  claim if succeeds { is_water(result.0) and is_water(result.1) }
+
   condensate = condense(tables, drain)
   condensing = condensate.point.temperature
   feedwater = water(tables, outlet, :temperature, condensing - heater.terminal_difference)
