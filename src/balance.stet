@@ -255,6 +255,9 @@ pub fn solve(plant: Plant, tables: Tables, pressures: [F64]) -> Balance {
 
   energy = add_up(plant, streams)
   efficiency = energy.electricity / energy.fuel
-  if not (efficiency > 0.0) { fail Rejection.no_power }
+  if not (energy.fuel > 0.0 and energy.electricity > 0.0 and efficiency > 0.0) {
+    fail Rejection.no_power
+  }
+
   Balance { pressures, streams, energy, efficiency }
 }

@@ -45,7 +45,10 @@ pub fn water(tables: Tables, place: Place, property: Property, value: F64) -> St
     fail Rejection.boils(place)
   }
 
-  look_up(tables, place, property, value)
+  // Above the saturation table's pressures, there's no boiling point to go by.
+  state = look_up(tables, place, property, value)
+  if state.phase is :superheated { fail Rejection.boils(place) }
+  state
 }
 
 pub fn boil(tables: Tables, name: Str, boiler: Boiler, outlet: Place) -> State {
