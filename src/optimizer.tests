@@ -1,7 +1,7 @@
 import ./plant_file
 import ./samples { tables }
 import ./superheated
-import ./trains { Heater }
+import ./trains { Cylinder, Extraction, Heater, Station }
 
 fn best_of(plant: Plant) -> Balance {
   described = balance.solve(plant, tables, plant.described_pressures())
@@ -100,4 +100,63 @@ test "a search that runs into the edge of the tables stops there, and names the 
   expect best.pressures[3] == 200.0
   expect restraints(plant, short, best).map(restraint => restraint.reason.message())
     == ["outside the tables: lp-tap -> deaerator.steam at 199.6 kPa and s = 7.7585 kJ/kg.K"]
+}
+
+fn efficiency_of(station: Station) -> F64 {
+  plant = station.plant()
+  balance.solve(plant, tables, plant.described_pressures()).efficiency
+}
+
+fn cascading(number: Int, stage: Int, pressure: F64?, ttd: F64) -> Extraction {
+  Extraction { number, stage, pressure, ttd, heater: :drains_back }
+}
+
+// Raising either pressure alone would make t2's bleed negative, so t1 has to make way.
+test "the search follows the edge where a bleed is zero" {
+  station = Station {
+    pressure: 10_500.0,
+    temperature: 520.0,
+    stages: [
+      Cylinder { exhaust: 6000.0, efficiency: 90.0, reheat: 520.0 },
+      Cylinder { exhaust: 64.0, efficiency: 85.0, reheat: 520.0 },
+      Cylinder { exhaust: 11.0, efficiency: 90.0 },
+    ],
+    bleeds: [
+      Extraction { ..cascading(0, 0, none, 2.0), is_fixed: true },
+      cascading(1, 1, 600.0, 3.0),
+      Extraction { ..cascading(2, 1, 170.0, 4.0), is_fixed: true, dca: 2.0 },
+      cascading(3, 1, none, 7.0),
+    ],
+  }
+
+  by_hand = station.with_free_pressures(name => if name == "t1" { 520.0 } else { 104.0 })
+  expect best_of(station.plant()).efficiency >= efficiency_of(by_hand)
+}
+
+// Both exhausts decide how wet the last one is, so they have to move by different amounts at once.
+test "the search follows the edge where the exhaust is at its wetness limit" {
+  station = Station {
+    pressure: 22_800.0,
+    temperature: 619.0,
+    max_wetness: 13.0,
+    stages: [
+      Cylinder { exhaust: 5436.0, efficiency: 89.0 },
+      Cylinder { exhaust: 3480.0, efficiency: 93.0 },
+      Cylinder { exhaust: 5.0, efficiency: 75.0 },
+    ],
+    bleeds: [
+      Extraction { ..cascading(0, 0, none, 12.0), dca: 8.0 },
+      cascading(1, 1, none, 5.0),
+      cascading(2, 2, 449.0, 12.0),
+      Extraction { ..cascading(3, 2, 39.0, 7.0), is_fixed: true, dca: 21.0 },
+    ],
+  }
+
+  by_hand = station.with_free_pressures(name => match name {
+    "s0" => 5700.0
+    "s1" => 2310.0
+    else => 400.0
+  })
+
+  expect best_of(station.plant()).efficiency >= efficiency_of(by_hand)
 }
