@@ -1,3 +1,5 @@
+import random
+import ./model
 import ./plant_file
 import ./samples { tables }
 import ./superheated
@@ -159,4 +161,47 @@ test "the search follows the edge where the exhaust is at its wetness limit" {
   })
 
   expect best_of(station.plant()).efficiency >= efficiency_of(by_hand)
+}
+
+// A station whose search is likely to meet a rule. Its wetness limit is barely met, and its drains
+// all run back, which can leave a lower heater with no need of steam.
+fn hemmed_in(seed: u64) -> Plant {
+  var station = trains.draw(seed, 4)
+  for edit bleed in station.bleeds { bleed.heater = :drains_back }
+  wettest = model.by_hand(station).wetness.max_by(wetness => wetness) else panic("it has a stage")
+  station.max_wetness = (100.0 * wettest + 0.2).ceil()
+  station.plant()
+}
+
+// The best efficiency that's reached from `start` by random steps in all free pressures at once.
+fn best_by_chance(plant: Plant, start: Balance) -> F64 {
+  var rng = random.new(1), best = copy start
+  for _ in 0..1500 {
+    size = 0.3 * 0.01.pow(rng.float())
+    var pressures = copy best.pressures
+    for level in plant.free_levels() {
+      pressures[level] *= (size * (2.0 * rng.float() - 1.0)).exp()
+    }
+
+    trial = balance.solve(plant, tables, pressures) catch _ { continue }
+    if trial.efficiency > best.efficiency { best = trial }
+  }
+
+  best.efficiency
+}
+
+// Random steps have more digits to play with than the search does, so they may gain 0.02 points.
+test "where a rule holds the search back, no direction leads to a better design" {
+  set_time_limit(120s)
+  var held_back = 0
+  first = 500 * each(0..4)
+  for seed in first..first + 500 {
+    plant = hemmed_in(u64(seed))
+    best = best_of(plant) catch Rejection(_) { continue }
+    if restraints(plant, tables, best).is_empty() { continue }
+    expect best_by_chance(plant, best) - best.efficiency < 0.0002
+    held_back += 1
+  }
+
+  expect held_back >= 50
 }
