@@ -1,14 +1,25 @@
 // Searches for the bleed pressures with the best efficiency.
 //
 // It's a pattern search, which needs no slopes. Interpolated tables have a kink at every row, and a
-// rejected trial has no efficiency at all, so it simply counts as no better.
+// rejected trial has no efficiency at all, so it simply counts as no better. That can leave
+// it stuck against a rule, and then it searches again, backing off from the rules and closing in.
 import ./balance { Balance }
+import ./curve
 import ./plant { Plant }
 import ./rejection { Rejection }
 import ./steam { Tables }
 
 // Steps multiply a pressure by e^step. The last of them is about one unit in its fourth digit.
 const steps: List<F64> = List.filled_by(14, at => 0.5.powi(at))
+
+// How much efficiency the search will give up for room to move, as it closes in on the rules.
+const cautions: List<F64> = [1e-3, 3e-4, 1e-4, 3e-5, 1e-5, 3e-6, 1e-6, 0.0]
+
+// A design with a margin below this may be stuck against that rule.
+const slim = 0.001
+
+// Rounding can leave an acceptable design with a margin that's just below zero.
+const rounding = 1e-9
 
 // A restraint is a rejection within this step of the best pressure.
 const restraint_step = 0.002
@@ -41,17 +52,47 @@ fn attempt(plant: Plant, tables: Tables, pressures: [F64]) -> Balance? {
   balance.solve(plant, tables, pressures) catch _ { none }
 }
 
-// If the earlier design obeyed the rules, then so does the later one, and it's at least as
-// efficient.
-spec fn is_no_worse(plant: Plant, later: Balance, earlier: Balance) -> Bool {
+// How far a design is from each rule that several pressures share: its bleeds, and how much wetter
+// each exhaust could be. Superheat counts as dryness, or a limit of 0% would give no warning.
+fn margins(plant: Plant, tables: Tables, solved: Balance) -> List<F64> {
+  var found = plant.bleeds.map(bleed => solved.streams.flows[bleed.link])
+  for unit in plant.units {
+    if unit.kind is not :stage(_) { continue }
+    exhaust = solved.streams.states[unit.outlet]
+    ends = tables.saturation.at(exhaust.pressure) else continue
+    wetness = curve.share_of(ends.vapor.enthalpy, ends.liquid.enthalpy, exhaust.point.enthalpy)
+    found.push(plant.design().max_wetness - wetness)
+  }
+
+  found
+}
+
+// What the search climbs. With some caution, this falls away steeply just before a rule is broken.
+// That turns the rule's edge into a ridge, which short steps can follow whichever way it runs.
+fn merit(plant: Plant, tables: Tables, solved: Balance, caution: F64) -> F64 {
+  if caution == 0.0 { return solved.efficiency }
+  room = margins(plant, tables, solved).sum(margin => (margin + rounding).ln())
+  solved.efficiency + caution * room
+}
+
+// If the earlier design obeyed the rules, then so does the later one. With no caution, it's also at
+// least as efficient.
+spec fn is_no_worse(plant: Plant, later: Balance, earlier: Balance, caution: F64) -> Bool {
   if earlier.obeys_rules(plant) {
-    later.obeys_rules(plant) and later.efficiency >= earlier.efficiency
+    later.obeys_rules(plant) and if caution == 0.0 { later.efficiency >= earlier.efficiency }
   }
 }
 
 // Moves these levels together, up or down, for as long as that helps. Returns whether it did.
-fn slide(plant: Plant, tables: Tables, edit best: Balance, levels: [Size], step: F64) -> Bool {
-  claim is_no_worse(plant, best, old best)
+fn slide(
+  plant: Plant,
+  tables: Tables,
+  edit best: Balance,
+  levels: [Size],
+  step: F64,
+  caution: F64,
+) -> Bool {
+  claim is_no_worse(plant, best, old best, caution)
   claim differs_only_at(levels, best.pressures, old best.pressures)
 
   var has_moved = false
@@ -60,7 +101,7 @@ fn slide(plant: Plant, tables: Tables, edit best: Balance, levels: [Size], step:
       pressures = moved(best.pressures, levels, direction)
       if pressures == best.pressures { break }
       trial = attempt(plant, tables, pressures) else break
-      if not (trial.efficiency > best.efficiency) { break }
+      if not (merit(plant, tables, trial, caution) > merit(plant, tables, best, caution)) { break }
       best = trial
       has_moved = true
     }
@@ -73,35 +114,73 @@ fn slide(plant: Plant, tables: Tables, edit best: Balance, levels: [Size], step:
 
 // Tries each run of neighboring taps, shortest first. Moving a run as one gets past taps that block
 // each other, and spreads a long train much sooner than moving its taps in turn.
-fn sweep(plant: Plant, tables: Tables, edit best: Balance, free: [Size], step: F64) -> Bool {
-  claim is_no_worse(plant, best, old best)
+fn sweep(
+  plant: Plant,
+  tables: Tables,
+  edit best: Balance,
+  free: [Size],
+  step: F64,
+  caution: F64,
+) -> Bool {
+  claim is_no_worse(plant, best, old best, caution)
   claim differs_only_at(free, best.pressures, old best.pressures)
 
   var has_moved = false
   for length in 1..=free.size {
     for first in 0..=free.size - length {
-      if slide(plant, tables, edit best, free[first..first + length], step) { has_moved = true }
+      run = free[first..first + length]
+      if slide(plant, tables, edit best, run, step, caution) { has_moved = true }
     }
   }
 
   has_moved
 }
 
-// Improves on `start` by moving the levels in `free`, until no step of any size helps. That happens
-// in the end, since each move is a gain and there are only so many pressures of four digits.
-pub fn optimize(plant: Plant, tables: Tables, take start: Balance, free: [Size]) -> Balance {
-  claim is_no_worse(plant, result, old start)
-  claim differs_only_at(free, result.pressures, old start.pressures)
+// Moves the levels in `free` until no step of any size helps. That happens in the end, since each
+// move is a gain and there are only so many pressures of four digits.
+fn climb(plant: Plant, tables: Tables, edit best: Balance, free: [Size], caution: F64) {
+  claim is_no_worse(plant, best, old best, caution)
+  claim differs_only_at(free, best.pressures, old best.pressures)
 
-  var best = start, has_moved = true
+  var has_moved = true
   while has_moved {
     has_moved = false
     for step in steps {
-      while sweep(plant, tables, edit best, free, step) { has_moved = true }
+      while sweep(plant, tables, edit best, free, step, caution) { has_moved = true }
     }
   }
+}
 
-  best
+fn slim_margins(plant: Plant, tables: Tables, solved: Balance) -> List<F64> {
+  margins(plant, tables, solved).filter(margin => margin < slim)
+}
+
+// Whether a rule is nearly broken and more than one level bears on that, so that one of them might
+// make way for another.
+fn may_be_stuck(plant: Plant, tables: Tables, best: Balance, free: [Size]) -> Bool {
+  before = slim_margins(plant, tables, best)
+  if before.is_empty() { return false }
+
+  involved = free.count(level => {
+    nudged = attempt(plant, tables, moved(best.pressures, [level], restraint_step)) else return true
+    slim_margins(plant, tables, nudged) != before
+  })
+
+  involved > 1
+}
+
+// Improves on `start` by moving the levels in `free`.
+pub fn optimize(plant: Plant, tables: Tables, take start: Balance, free: [Size]) -> Balance {
+  claim is_no_worse(plant, result, old start, 0.0)
+  claim differs_only_at(free, result.pressures, old start.pressures)
+
+  var best = start
+  climb(plant, tables, edit best, free, 0.0)
+  if not may_be_stuck(plant, tables, best, free) { return best }
+
+  var rival = copy best
+  for caution in cautions { climb(plant, tables, edit rival, free, caution) }
+  if rival.efficiency > best.efficiency { rival } else { best }
 }
 
 // Finds a design to start from: the one at these pressures, or else the nearest that's acceptable
