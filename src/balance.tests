@@ -96,6 +96,11 @@ test "exhaust wetter than the limit is rejected, from any stage" {
   expect edited("480C", "300C").starts_with("the exhaust of hp would be 1")
 }
 
+test "a rule that's barely broken is still seen to be broken" {
+  expect edited("12%", "6.14%") == "the exhaust of lp would be 6.141% wet, and the limit is 6.140%"
+  expect edited("7.4K", "78.86K").ends_with("would carry -0.002% of the boiler's flow")
+}
+
 test "a state outside the tables stops the solve, and is named" {
   expect edited("440C", "750C") == "outside the tables: reheater -> lp at 700 kPa and T = 750.0 C"
   expect edited("=8kPa", "=0.5kPa")
