@@ -2,6 +2,9 @@
 import ./curve { Property }
 import ./units
 
+// Beyond this, a percentage's digits are only rounding.
+const max_places = 15
+
 // A pressure, and the name of the place that has it.
 pub data Place { name: Text, pressure: F64 }
 
@@ -22,7 +25,16 @@ pub type Rejection =
 
 fn Place.text(self) -> Text { "{@name} at {units.kilopascals(@pressure)} kPa" }
 
-fn percent(share: F64) -> Text { "{units.percent(share, 2)}%" }
+// A share as a percentage, with as many places as it takes to tell it from `other`.
+fn percent(share: F64, other: F64) -> Text {
+  var places: u8 = 2
+  while places < max_places
+      and units.percent(share, places).to_float() == units.percent(other, places).to_float() {
+    places += 1
+  }
+
+  "{units.percent(share, places)}%"
+}
 
 pub fn Rejection.message(self) -> Text {
   match self {
@@ -42,9 +54,11 @@ pub fn Rejection.message(self) -> Text {
     :drains_uphill(link, from, to) =>
       "{link} can't drain from {units.kilopascals(from)} up to {units.kilopascals(to)} kPa"
     :negative_flow(link, flow) =>
-      "negative bleed: {link} would carry {percent(flow)} of the boiler's flow"
-    :too_wet(stage, wetness, limit) =>
-      "the exhaust of {stage} would be {percent(wetness)} wet, and the limit is {percent(limit)}"
+      "negative bleed: {link} would carry {percent(flow, 0.0)} of the boiler's flow"
+    :too_wet(stage, wetness, limit) => {
+      (found, allowed) = (percent(wetness, limit), percent(limit, wetness))
+      "the exhaust of {stage} would be {found} wet, and the limit is {allowed}"
+    }
     :no_power => "the pumps would use all that the generator makes"
     :unbalanced(part) => "no flows were found that balance {part}"
     :no_solution => "the heaters' balances have no single solution"
