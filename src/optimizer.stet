@@ -1,8 +1,8 @@
 // Searches for the bleed pressures with the best efficiency.
 //
 // It's a pattern search, which needs no slopes. Interpolated tables have a kink at every row, and a
-// rejected trial has no efficiency at all, so it simply counts as no better. That can leave
-// it stuck against a rule, and then it searches again, backing off from the rules and closing in.
+// rejected trial has no efficiency at all, so it simply counts as no better. Where that may have
+// left it stuck against a rule, it searches again, keeping clear of the rules and then closing in.
 import ./balance { Balance }
 import ./curve
 import ./plant { Plant }
@@ -15,7 +15,7 @@ const steps: List<F64> = List.filled_by(14, at => 0.5.powi(at))
 // How much efficiency the search will give up for room to move, as it closes in on the rules.
 const cautions: List<F64> = [1e-3, 3e-4, 1e-4, 3e-5, 1e-5, 3e-6, 1e-6, 0.0]
 
-// A design with a margin below this may be stuck against that rule.
+// The search may be stuck if a bleed, or an exhaust's room to get wetter, is below this.
 const slim = 0.001
 
 // Rounding can leave an acceptable design with a margin that's just below zero.
