@@ -1,27 +1,14 @@
 # Notes
 
 ## Open questions about the spec
-- **Which heaters are "additional"?** Taken to be the ones that the student describes, added one at
-  a time to a plant with none. No heater is invented beyond those.
-- **Is a rejected design repaired?** No. If the design as described is rejected, the command says
-  why and stops, even if other bleed pressures would pass.
-- **Does a trial outside the tables stop the whole search?** No. It stops that trial's solve, and
-  the report names the state if it's what holds a pressure where it is.
-- **Which exhaust does the wetness limit cover?** Every stage's, and not only the last one's.
-- **Is compressed water above the saturation table's last pressure "outside the tables"?** No, if
-  its temperature is in that table. Otherwise no supercritical plant could be solved.
-- **Is the textbook's formula for compressed water close enough?** Taken to be, since it's what a
-  student would use by hand. It's 2.8% high at 25 MPa and 300 C. The alternative is a third table.
-- **Is the nearest peak good enough?** Taken to be. Restarts from far away found a higher one in 1
-  of 2,000 generated plants, by 0.13 points, and would make every run several times slower.
-- **How hard should the table of worth look for an acceptable design?** It moves one pressure at a
-  time from the whole plant's, and can miss a design that needs two moved. In 1 of 5,000 generated
-  plants it added the second-best heater for that reason, 0.015 points behind.
-- **May the optimizer shut a heater off?** No. A heater at zero bleed still holds the other pressures
-  back, and an exhaust tap ties its heater to the reheat pressure. So a heater's worth can be
-  negative, and an earlier row can beat the optimized design.
-- **Is a closed heater that cools its feedwater rejected?** Only if its bleed is negative. With a
-  large `ttd`, and cold drains from above, it can cool it slightly on a positive bleed.
+- **What if rounding to six digits would make a loss raise the pressure?** That takes a written
+  pressure with more digits, and a tiny loss: 2000.006 kPa less 0.0001 would round to 2000.01. Rule 9
+  wins, and the pressure is the same on both sides.
+- **Must the steam at the end of a bleed line be in the superheated table?** Taken not to be. As
+  after a drain's trap, only its enthalpy is used, so only the heater's saturation is looked up. A
+  stage's throttled steam does have to be in the tables, since its entropy is needed.
+- **Does a reheater with a loss "heat" steam that leaves it no hotter, but with more enthalpy?**
+  Taken not to. As before, its temperature has to be above that of the steam that arrives.
 
 ## Rules that must always hold
 1. Every outlet connects to exactly one inlet.
@@ -31,16 +18,44 @@
 5. In what I'm shown, mass and energy balance at every part.
 6. The optimized design is never worse than the one that I described.
 7. Only a tap that isn't `fixed`, or the exhaust that it bleeds, is ever moved from the pressure
-   that I wrote. Each row of the table of worth comes from a design that obeys rules 1 to 5 and this.
+   that I wrote.
 8. A design that I'm shown burns fuel, makes electricity and has only water in its feed line.
+9. Pressure never rises along the flow except across a pump. It falls only by a stage's expansion, a
+   drain's trap, or a loss that I wrote, by as much as I wrote.
+10. Every rule goes by the pressures after losses. A stage's taps and exhaust are strictly below its
+    throttled inlet, no drain runs to a higher pressure, and no loss leaves no pressure.
+11. Each row of the table of worth, and each figure of points lost, comes from a design that obeys
+    rules 1 to 5 and 7 to 10.
+12. A plant with no loss above zero gets no section on losses, and isn't slowed by them.
 
 ## Other rules that a user would notice
+These ten readings of the spec are settled, since the owner has accepted them:
+- The "additional" heaters are the ones that the student describes, added one at a time to a plant
+  with none. No heater is invented beyond those.
+- A rejected design isn't repaired. If the design as described is rejected, the command says why and
+  stops, even if other bleed pressures would pass.
+- A trial outside the tables stops that trial's solve, and not the whole search. The report names
+  the state if it's what holds a pressure where it is.
+- The wetness limit covers every stage's exhaust, and not only the last one's.
+- Compressed water above the saturation table's last pressure is inside the tables if its
+  temperature is in that table. Otherwise no supercritical plant could be solved.
+- Compressed water has the textbook's formula, though that's 2.8% high at 25 MPa and 300 C.
+- The search finds the nearest peak, and doesn't restart from far away.
+- To find an acceptable design, the table of worth moves one pressure at a time from the whole
+  plant's, so it can miss a design that needs two moved.
+- The optimizer can't shut a heater off. A heater at zero bleed still holds the other pressures
+  back, and an exhaust tap ties its heater to the reheat pressure. So a heater's worth can be
+  negative, and an earlier row can beat the optimized design.
+- A closed heater that cools its feedwater is only rejected if its bleed is negative.
+
+The rest:
 - There's one loop, with one boiler and one condenser. Nothing runs in parallel, and a tap feeds one
   heater. Pumps go only after the condenser, after an open heater or on a drain.
-- Nothing loses pressure, except across the trap at a `.drains` inlet. A connection's state is the
-  one at its outlet, before any trap.
+- A connection's state is the one at its outlet, before any trap, bleed line or stage's valves.
+- A pressure that's worked out across a loss is rounded to six significant digits, with a half going
+  up, and the next is worked out from that. The feed line's go backward from the boiler or open heater.
 - A `.drains` inlet takes any number of pipes. Every other inlet takes exactly one.
-- A stage's efficiency applies from its inlet to each tap, so a tap doesn't change its exhaust.
+- A stage's efficiency applies from its throttled inlet to each tap, so a tap doesn't change its exhaust.
 - A stage's exhaust has at most one tap, and the last stage's has none.
 - The condenser and open heaters deliver saturated liquid. So does a closed heater's drain, if it
   has no `dca` or the `dca` would leave it hotter than that. A `ttd` can't be negative.
@@ -50,12 +65,15 @@
 - A rejection's percentages have two decimal places, or more if it takes more to show the fault.
 - A pressure that the optimizer moves has four significant digits, and gives the same result if it's
   put back in the plant file. One that's within 0.2% of a rejection is reported, with the reason.
-- A plant with no heaters gets the `--as-described` report.
+- A plant with no heaters gets the `--as-described` report, so its losses have no points lost.
 - The table of worth adds whichever heater gains the most next, so a row isn't always the best set
   of that size. A row for which no acceptable design is found says "rejected", with no reason.
 - In that table, a missing heater's tap, drain pump and mixer go with it, and drains run on to the
   next heater back. Where an open heater is missing, the pump after it does the work of both. An
-  exhaust that the optimizer may move stays free in every row.
+  exhaust that the optimizer may move stays free in every row. A missing heater's loss and its tap's
+  go too, and all other losses stay.
+- The search behind a figure of points lost starts from the optimized pressures, and looks for
+  acceptable ones as the table of worth does. A cell that says "rejected" gives no reason.
 - A superheated row whose T_C is "sat", or within 1 K of boiling, gives way to the saturation table.
 - Between two isobars, only the temperatures that both reach are inside the tables, though if both
   start at boiling, so does the steam between them.
