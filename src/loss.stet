@@ -1,0 +1,44 @@
+// The pressure that a part loses, and the pressures on either side of it.
+
+// A share is of the pressure going in, and is below 1. An amount is in kPa. Both are above zero.
+pub type Loss = zero | share(F64) | amount(F64)
+
+// Arithmetic can leave an exact half just short, by far less than this much of the sixth digit.
+const slack = 1e-7
+
+// Rounds to six significant digits, with a half going up as it would by hand.
+fn rounded(pressure: F64) -> F64 {
+  exponent = pressure.log10().floor().to_int(-300, 300) else return pressure
+  digits = (pressure / F64.from_decimal(1, exponent - 5) + slack).round().to_int()
+    else panic("it has six digits")
+  F64.from_decimal(digits, exponent - 5)
+}
+
+// The pressure that comes out, which is zero or less if the loss takes it all.
+pub fn Loss.after(self, inlet: F64) -> F64 {
+  claim not (result > inlet)
+  claim if self is :zero { identical(result, inlet) }
+
+  outlet = match self {
+    :zero => return inlet
+    :share(share) => rounded(inlet * (1.0 - share))
+    :amount(amount) => rounded(inlet - amount)
+  }
+
+  // If the inlet has more than six digits, rounding could turn a tiny loss into a rise.
+  if outlet > inlet { inlet } else { outlet }
+}
+
+// The pressure that has to go in for this one to come out.
+pub fn Loss.before(self, outlet: F64) -> F64 {
+  claim not (result < outlet)
+  claim if self is :zero { identical(result, outlet) }
+
+  inlet = match self {
+    :zero => return outlet
+    :share(share) => rounded(outlet / (1.0 - share))
+    :amount(amount) => rounded(outlet + amount)
+  }
+
+  if inlet < outlet { outlet } else { inlet }
+}
