@@ -1,5 +1,6 @@
 // Decides whether a solved plant is acceptable, and adds up its energy.
 import ./design { Design }
+import ./loss { Loss }
 import ./plant { Plant, Unit }
 import ./rejection { Place, Rejection }
 import ./solver { Streams }
@@ -87,6 +88,32 @@ fn check_falling(plant: Plant, pressures: [F64]) {
         Place { name: plant.levels[at].label, pressure: pressures[at] },
       )
     }
+  }
+}
+
+fn pressure_left(part: Str, lost: Loss, inlet: F64) -> F64 {
+  outlet = lost.after(inlet)
+  if not (outlet > 0.0) { fail Rejection.no_pressure(part, inlet) }
+  outlet
+}
+
+// A stage's first level is its highest, so the others are below its inlet if that one is.
+fn check_below(plant: Plant, pressures: [F64], stage: Unit, inlet: F64) {
+  first = plant.links[stage.side_outlets.first() else stage.outlet].level
+  if not (pressures[first] < inlet) {
+    fail Rejection.not_falling(
+      Place { name: stage.throttled_inlet(), pressure: inlet },
+      Place { name: plant.levels[first].label, pressure: pressures[first] },
+    )
+  }
+}
+
+// A loss in the feed line can't fail here, since a pump makes up for it.
+fn check_losses(plant: Plant, pressures: [F64]) {
+  for unit in plant.units {
+    if unit.kind is not :stage(_) | :reheater(_) { continue }
+    left = pressure_left(unit.name, unit.loss, plant.links[unit.inlet].pressure(pressures))
+    if unit.kind is :stage(_) { check_below(plant, pressures, unit, left) }
   }
 }
 
@@ -237,6 +264,7 @@ pub fn solve(plant: Plant, tables: Tables, pressures: [F64]) -> Balance {
   }
 
   check_falling(plant, pressures)
+  check_losses(plant, pressures)
   streams = solver.solve(plant, tables, pressures)
   check_flows(plant, streams.flows)
   for unit in plant.units {

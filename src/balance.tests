@@ -176,3 +176,42 @@ test "the balance check notices a wrong flow or state" {
   expect not plant.units.all(unit => is_balanced(leaking, unit))
   expect not plant.units.all(unit => is_balanced(heated, unit))
 }
+
+test "a stage expands its steam from the throttled state" {
+  valves = balance_of(reheat.replace("stage hp", "stage hp loss=50%")).streams.states
+  expect valves[0].pressure == 8000.0
+
+  // The same steam, if a boiler had made it at the lower pressure.
+  admitted = samples.tables.state(4000.0, :enthalpy, valves[0].point.enthalpy)
+    else panic("it's in the tables")
+  boiled = reheat.replace("8MPa temperature=480C", "4MPa temperature={admitted.point.temperature}C")
+  expect valves[1].point.enthalpy.is_near(balance_of(boiled).streams.states[1].point.enthalpy, 1e-6)
+}
+
+test "steam leaves a reheater at the lower pressure and the written temperature" {
+  reheated = balance_of(reheat.replace("440C", "440C loss=1bar")).streams.states[2]
+  expect (reheated.pressure, reheated.point.temperature) == (600.0, 440.0)
+}
+
+test "a stage's taps and exhaust have to be strictly below its throttled inlet" {
+  start = "pressures must fall strictly along the turbine, but"
+  expect edited("=0.7MPa", "=0.7MPa loss=75%")
+    == "{start} hp-tap at 2000 kPa follows hp inlet after losses at 2000 kPa"
+  expect edited("440C", "440C loss=401kPa")
+    == "{start} lp-tap at 300 kPa follows lp inlet after losses at 299 kPa"
+  expect outcome(reheat.replace("440C", "440C loss=90%").replace("stage lp", "stage lp loss=62kPa"))
+    == "{start} c at 8 kPa follows lp inlet after losses at 8 kPa"
+  expect edited("440C", "440C loss=399.999kPa").to_float() is not none
+}
+
+test "a loss that leaves no pressure is rejected, and its part is named" {
+  expect edited("=0.7MPa", "=0.7MPa loss=9MPa")
+    == "the loss in hp would leave no pressure, from the 8000 kPa going in"
+  expect edited("440C", "440C loss=7bar")
+    == "the loss in reheater would leave no pressure, from the 700 kPa going in"
+}
+
+test "throttled steam that's outside the tables is named" {
+  expect outcome(reheat.replace("=8kPa", "=0.1kPa").replace("stage lp", "stage lp loss=699.5kPa"))
+    == "outside the tables: lp inlet after losses at 0.5 kPa and h = 3353.8 kJ/kg"
+}

@@ -1,4 +1,5 @@
 // A plant as the student describes it, before anything has checked that the parts fit together.
+import ./loss { Loss }
 
 // Efficiencies and wetness are shares of 1, and not percentages.
 pub data Design {
@@ -8,7 +9,7 @@ pub data Design {
   max_wetness: F64,
 }
 
-pub data Part { name: Text, line: Size, kind: Kind }
+pub data Part { name: Text, line: Size, kind: Kind, loss: Loss }
 
 pub type Kind =
   | boiler(Boiler)
@@ -51,6 +52,8 @@ pub data Pipe { from: Text, outlet: Outlet, to: Text, inlet: Inlet, line: Size }
 pub fn Pipe.label(self) -> Text { "{@from}{@outlet.suffix} -> {@to}{@inlet.suffix}" }
 
 pub fn Kind.is_heater(self) -> Bool { self is :open_heater | :closed_heater(_) }
+
+pub fn Kind.takes_loss(self) -> Bool { self is :stage(_) | :reheater(_) }
 
 pub fn Kind.has_outlet(self, outlet: Outlet) -> Bool {
   match outlet {

@@ -1,4 +1,5 @@
 // The settings on one line of a plant file, such as `pressure=8MPa efficiency=88% fixed`.
+import ./loss { Loss }
 import ./mistake { Mistake }
 import ./units { PressureUnit }
 
@@ -56,6 +57,22 @@ pub fn Fields.pressure(edit self, key: Str) -> F64 {
   }
 
   fail @expected(key, "a pressure above zero, such as 8kPa, 7bar or 16MPa")
+}
+
+// A loss of zero is the same as none, in any unit.
+pub fn Fields.loss(edit self) -> Loss {
+  text = @unread.swap_remove("loss") else return :zero
+  if amount(text, "%") is some(percent) and 0.0 <= percent < 100.0 {
+    return if percent == 0.0 { :zero } else { :share(percent / 100.0) }
+  }
+
+  for unit in PressureUnit.all {
+    number = amount(text, unit.symbol) else continue
+    if number == 0.0 { return :zero }
+    if unit.to_kilopascals(number) is some(pressure) { return :amount(pressure) }
+  }
+
+  fail @expected("loss", "from 0% to below 100%, or a pressure of zero or more, such as 0.5bar")
 }
 
 pub fn Fields.temperature(edit self, key: Str) -> F64 {

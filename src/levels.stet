@@ -1,5 +1,5 @@
-// The pressures along the turbine. With no losses in pipes or heaters, every connection in the
-// plant is at one of them.
+// The pressures along the turbine. Every connection in the plant is at one of them, or is
+// parted from one by losses alone.
 import ./design { Design, Part, Stage, Tap }
 import ./layout { Layout }
 import ./mistake

@@ -58,6 +58,10 @@ pub fn boil(tables: Tables, name: Str, boiler: Boiler, outlet: Place) -> State {
   state
 }
 
+pub fn throttle(tables: Tables, inlet: State, outlet: Place) -> State {
+  look_up(tables, outlet, :enthalpy, inlet.point.enthalpy)
+}
+
 // A stage's efficiency applies from its inlet to each of its taps as well as to its exhaust, so a
 // tap doesn't change the steam that goes on past it.
 pub fn expand(tables: Tables, inlet: State, efficiency: F64, outlet: Place) -> State {

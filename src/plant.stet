@@ -2,22 +2,50 @@
 import ./design { Design, Kind, Part, Pipe }
 import ./layout { Layout }
 import ./levels { Level }
+import ./loss { Loss }
 import ./wiring { Wiring }
 
 // A connection. For each kg from the boiler it carries `base_flow`, plus `shares[i]` times bleed i:
 // 1 where that bleed runs through it, -1 where that bleed has gone around it, and otherwise 0.
-pub data Link { label: Text, level: Size, base_flow: F64, shares: List<F64> }
+// `crossings` are the losses on the way from its level to it.
+pub data Link {
+  label: Text,
+  level: Size,
+  crossings: List<Crossing>,
+  base_flow: F64,
+  shares: List<F64>,
+}
+
+pub type Crossing = with_flow(Loss)
+
+// `pressures` has one for each of the plant's levels.
+pub fn Link.pressure(self, pressures: [F64]) -> F64 {
+  claim if @crossings.is_empty() { identical(result, pressures[@level]) }
+
+  var pressure = pressures[@level]
+  for crossing in @crossings {
+    pressure = match crossing {
+      :with_flow(lost) => lost.after(pressure)
+    }
+  }
+
+  pressure
+}
 
 // A part and its links. A stage's side outlets are its taps, and a closed heater's is its drain. A
 // heater's first side inlet is its steam, and all other side inlets are drains.
 pub data Unit {
   name: Text,
   kind: Kind,
+  loss: Loss,
   inlet: Size,
   outlet: Size,
   side_inlets: List<Size>,
   side_outlets: List<Size>,
 }
+
+// What a rejection calls the steam that a stage expands, which has no connection of its own.
+pub fn Unit.throttled_inlet(self) -> Text { "{@name} inlet after losses" }
 
 // `heater` is a position in the plant's units.
 pub data Bleed { tap: Text, level: Size, link: Size, heater: Size }
@@ -34,7 +62,13 @@ pub type Plant {
   claim every level in @levels { level.follows(@layout.wired.design) }
   claim @links.size == @layout.wired.design.pipes.size
   claim every at, link in @links {
-    is_level_of(@layout.wired.design, @layout.wired.design.pipes[at], @levels, link.level)
+    is_level_of(
+      @layout.wired.design,
+      @layout.wired.design.pipes[at],
+      @levels,
+      link.level,
+      link.crossings,
+    )
   }
   claim runs_down_turbine(@links, @units, @bleeds)
   claim every part in @layout.wired.design.parts {
@@ -49,10 +83,16 @@ pub spec fn Unit.is_stage(self, described: Design, name: Str) -> Bool {
 }
 
 // A pipe from the boiler, a stage or a tap is at the level that its part's line describes.
-spec fn is_level_of(described: Design, pipe: Pipe, pressures: [Level], level: Size) -> Bool {
+spec fn is_level_of(
+  described: Design,
+  pipe: Pipe,
+  pressures: [Level],
+  level: Size,
+  crossings: [Crossing],
+) -> Bool {
   level < pressures.size and every part in described.parts {
     if part.name == pipe.from and part.pressure_owner() is some(owner) {
-      pressures[level].owner == owner
+      pressures[level].owner == owner and crossings.is_empty()
     }
   }
 }
@@ -115,28 +155,30 @@ pub fn Plant.free_levels(self) -> List<Size> {
 
 pub fn Plant.heater_name(self, bleed: Bleed) -> Str { @units[bleed.heater].name }
 
-fn level_of(wired: Wiring, pressures: [Level], pipe: Pipe) -> Size {
+// The level that sets a pipe's pressure, and the losses on the way from there.
+fn level_of(wired: Wiring, pressures: [Level], pipe: Pipe) -> (Size, List<Crossing>) {
   proved require every level in pressures { level.follows(wired.design) }
-  claim is_level_of(wired.design, pipe, pressures, result)
+  claim is_level_of(wired.design, pipe, pressures, result.0, result.1)
 
   source = wired.part(pipe.from)
   target = wired.part(pipe.to)
-  pipes = wired.design.pipes
-  match source.kind {
+  (nearer, crossing): (Size, Crossing) = match source.kind {
     :boiler(_) | :stage(_) | :tap(_) => {
-      pressures.find_where(level => level.owner == source.name or level.tap == source.name)
+      own = pressures.find_where(level => level.owner == source.name or level.tap == source.name)
         else panic("the boiler, each stage and each tap have a level")
+      return (own, [])
     }
-    :reheater(_) | :condenser(_) =>
-      level_of(wired, pressures, pipes[wired.entering(source.name, :main)])
-    :open_heater => level_of(wired, pressures, pipes[wired.entering(source.name, :steam)])
+    :reheater(_) | :condenser(_) => (wired.entering(source.name, :main), :with_flow(source.loss))
+    :open_heater => (wired.entering(source.name, :steam), :with_flow(:zero))
     :closed_heater(_) if pipe.outlet == :drain =>
-      level_of(wired, pressures, pipes[wired.entering(source.name, :steam)])
+      (wired.entering(source.name, :steam), :with_flow(:zero))
     // The feed line is at the pressure of the next open heater or the boiler, which it has to
     // enter.
-    :pump(_) | :closed_heater(_) | :mixer =>
-      level_of(wired, pressures, wired.pipe_from(target.name, :main))
+    :pump(_) | :closed_heater(_) | :mixer => (wired.leaving(target.name, :main), :with_flow(:zero))
   }
+
+  (level, crossings) = level_of(wired, pressures, wired.design.pipes[nearer])
+  (level, if crossing is :with_flow(:zero) { crossings } else { crossings + [crossing] })
 }
 
 fn unit_of(wired: Wiring, pressures: [Level], part: Part) -> Unit {
@@ -156,6 +198,7 @@ fn unit_of(wired: Wiring, pressures: [Level], part: Part) -> Unit {
   Unit {
     name: part.name,
     kind: part.kind,
+    loss: part.loss,
     inlet: wired.entering(part.name, :main),
     outlet: wired.leaving(part.name, :main),
     side_inlets,
@@ -220,9 +263,11 @@ pub fn Plant.new(take described: Design) -> Plant {
   var links = List<Link>()
   for link, pipe in wired.design.pipes {
     is_on_loop = pipe.outlet == :main and layout.position(pipe.from) is not none
+    (level, crossings) = level_of(wired, pressures, pipe)
     links.push(Link {
       label: pipe.label(),
-      level: level_of(wired, pressures, pipe),
+      level,
+      crossings,
       base_flow: if is_on_loop { 1.0 } else { 0.0 },
       shares: routes.map(route => route[link]),
     })

@@ -1,6 +1,7 @@
 // Reads a plant file. README.md describes the format.
 import ./design { Boiler, ClosedHeater, Design, Inlet, Kind, Outlet, Part, Pipe, Stage, Tap }
 import ./fields { Fields }
+import ./loss { Loss }
 import ./mistake
 
 fn read_kind(keyword: Str, edit settings: Fields) -> Kind? {
@@ -60,8 +61,9 @@ fn read_part(line: Size, keyword: Str, words: [Str]) -> Part {
   var settings = fields.read(line, words[1..])
   kind = read_kind(keyword, edit settings)
     else fail mistake.on_line(line, "'{keyword}' isn't a kind of part")
+  lost: Loss = if kind.takes_loss() { settings.loss() } else { :zero }
   settings.finish()
-  Part { name, line, kind }
+  Part { name, line, kind, loss: lost }
 }
 
 fn read_pipe(line: Size, start: Str, end: Str) -> Pipe {

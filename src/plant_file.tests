@@ -60,3 +60,30 @@ test "a pressure needs a unit, and has to be above zero" {
   expect complaint("condenser c pressure={each("8", "0kPa", "-1bar", "1e308MPa", "nanbar")}")
     == "1: pressure should be a pressure above zero, such as 8kPa, 7bar or 16MPa"
 }
+
+fn loss_of(line: Str) -> Loss { read("{line}\nlimit wetness=12%").parts[0].loss }
+
+test "a loss is a share or an amount, and one of zero is the same as none" {
+  part = each("stage s efficiency=75%", "reheater r temperature=500C")
+  expect loss_of("{part} loss=2.5%") == :share(0.025)
+  expect loss_of("{part} loss={each("110kPa", "1.1bar", "0.11MPa")}") == :amount(110.0)
+  expect loss_of("{part} {each("", "loss=0%", "loss=0kPa", "loss=0.0bar", "loss=-0MPa")}") == :zero
+}
+
+test "any other loss is a mistake" {
+  value = each("", "=", "=0", "=5", "=100%", "=-1%", "=-1kPa", "=5K", "=5psi", "=nan%", "=1e308MPa")
+  expect complaint("reheater r temperature=500C loss{value}")
+    == "1: loss should be from 0% to below 100%, or a pressure of zero or more, such as 0.5bar"
+}
+
+test "a loss on another part is a mistake, even if it's zero" {
+  line = each(
+    "condenser c pressure=8kPa",
+    "pump p efficiency=80%",
+    "open-heater h",
+    "mixer m",
+    "generator efficiency=98%",
+    "limit wetness=12%",
+  )
+  expect complaint("{line} loss={each("1%", "0kPa")}") == "1: 'loss' isn't a setting here"
+}

@@ -10,6 +10,7 @@ pub data Place { name: Text, pressure: F64 }
 
 pub type Rejection =
   | not_falling(earlier: Place, later: Place)
+  | no_pressure(part: Text, inlet: F64)
   | no_saturation(Place)
   | no_state(Place, property: Property, value: F64)
   | not_steam(boiler: Text)
@@ -40,6 +41,8 @@ pub fn Rejection.message(self) -> Text {
   match self {
     :not_falling(earlier, later) =>
       "pressures must fall strictly along the turbine, but {later.text()} follows {earlier.text()}"
+    :no_pressure(part, inlet) =>
+      "the loss in {part} would leave no pressure, from the {units.kilopascals(inlet)} kPa going in"
     :no_saturation(place) => "outside the saturation table: {place.text()}"
     :no_state(place, property, value) => {
       known = "{property.symbol} = {value.to_fixed(property.places)} {property.unit}"

@@ -21,7 +21,7 @@ const max_rounds = 200
 const settled = 1e-13
 
 fn place(link: Link, pressures: [F64]) -> Place {
-  Place { name: link.label, pressure: pressures[link.level] }
+  Place { name: link.label, pressure: link.pressure(pressures) }
 }
 
 fn Streams.mixed_enthalpy(self, mixer: Unit) -> F64 {
@@ -47,6 +47,13 @@ pub spec fn Streams.has_worked_out(self, tables: Tables, unit: Unit) -> Bool {
   }
 }
 
+// The steam that a stage expands, once it's past the inlet valves.
+fn throttled(tables: Tables, stage: Unit, inlet: State) -> State {
+  if stage.loss is :zero { return inlet }
+  past_valves = Place { name: stage.throttled_inlet(), pressure: stage.loss.after(inlet.pressure) }
+  machines.throttle(tables, inlet, past_valves)
+}
+
 // Works out the states at a unit's outlets from those at its inlets.
 fn Streams.run(edit self, tables: Tables, places: [Place], unit: Unit) {
   proved require are_at(@states, places)
@@ -61,11 +68,12 @@ fn Streams.run(edit self, tables: Tables, places: [Place], unit: Unit) {
   state = match unit.kind {
     :boiler(boiler) => machines.boil(tables, unit.name, boiler, outlet)
     :stage(stage) => {
+      admitted = throttled(tables, unit, inlet)
       for tap in unit.side_outlets {
-        @states[tap] = machines.expand(tables, inlet, stage.efficiency, places[tap])
+        @states[tap] = machines.expand(tables, admitted, stage.efficiency, places[tap])
       }
 
-      machines.expand(tables, inlet, stage.efficiency, outlet)
+      machines.expand(tables, admitted, stage.efficiency, outlet)
     }
     :reheater(temperature) => machines.reheat(tables, unit.name, inlet, temperature, outlet)
     :condenser(_) | :open_heater => machines.condense(tables, outlet)
@@ -121,10 +129,12 @@ fn has_settled(earlier: [F64], flows: [F64]) -> Bool {
   true
 }
 
-// Whether each connection has a state, at its level's pressure.
+// Whether each connection has a state, which is at its level's pressure unless a loss comes
+// between.
 pub spec fn Streams.are_at_levels(self, plant: Plant, pressures: [F64]) -> Bool {
   @states.size == plant.links.size and every at, link in plant.links {
-    link.level < pressures.size and identical(@states[at].pressure, pressures[link.level])
+    link.level < pressures.size
+      and if link.crossings.is_empty() { identical(@states[at].pressure, pressures[link.level]) }
   }
 }
 
