@@ -115,6 +115,10 @@ fn check_losses(plant: Plant, pressures: [F64]) {
     left = pressure_left(unit.name, unit.loss, plant.links[unit.inlet].pressure(pressures))
     if unit.kind is :stage(_) { check_below(plant, pressures, unit, left) }
   }
+
+  for bleed in plant.bleeds {
+    _ = pressure_left(bleed.tap, bleed.loss, pressures[bleed.level])
+  }
 }
 
 // Bleeds come first, since a negative one explains any other flow that's negative.

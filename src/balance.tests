@@ -209,9 +209,24 @@ test "a loss that leaves no pressure is rejected, and its part is named" {
     == "the loss in hp would leave no pressure, from the 8000 kPa going in"
   expect edited("440C", "440C loss=7bar")
     == "the loss in reheater would leave no pressure, from the 700 kPa going in"
+  expect edited("=0.3MPa", "=0.3MPa loss=3bar")
+    == "the loss in lp-tap would leave no pressure, from the 300 kPa going in"
 }
 
 test "throttled steam that's outside the tables is named" {
   expect outcome(reheat.replace("=8kPa", "=0.1kPa").replace("stage lp", "stage lp loss=699.5kPa"))
     == "outside the tables: lp inlet after losses at 0.5 kPa and h = 3353.8 kJ/kg"
+}
+
+test "a heater's pressure is the one after its bleed line, for its drain and its pump too" {
+  expect edited("=2MPa", "=2MPa loss=1701kPa").starts_with("negative bleed: hp-tap")
+  expect edited("=0.3MPa", "=0.3MPa loss=293kPa") == "pump1 would have to pump down from 8 to 7 kPa"
+  expect edited("=0.3MPa", "=0.3MPa loss=299.5kPa")
+    == "pump1 would have to pump down from 8 to 0.5 kPa"
+}
+
+test "a loss that's huge or tiny is solved or rejected like any other" {
+  part = each("=480C", "=0.7MPa", "=2MPa", "=440C", "=0.3MPa", "=7.4K")
+  expect edited(part, "{part} loss={each("1e-300kPa", "1e-300%")}") == "43.1"
+  expect edited(part, "{part} loss={each("1.7e308kPa", "99.99999999999999%")}").to_float() is none
 }

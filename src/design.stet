@@ -53,7 +53,9 @@ pub fn Pipe.label(self) -> Text { "{@from}{@outlet.suffix} -> {@to}{@inlet.suffi
 
 pub fn Kind.is_heater(self) -> Bool { self is :open_heater | :closed_heater(_) }
 
-pub fn Kind.takes_loss(self) -> Bool { self is :stage(_) | :reheater(_) }
+pub fn Kind.takes_loss(self) -> Bool {
+  self is :boiler(_) | :stage(_) | :tap(_) | :reheater(_) | :closed_heater(_)
+}
 
 pub fn Kind.has_outlet(self, outlet: Outlet) -> Bool {
   match outlet {

@@ -16,7 +16,8 @@ pub data Link {
   shares: List<F64>,
 }
 
-pub type Crossing = with_flow(Loss)
+// Steam's pressure is worked out along its flow, and feedwater's back from where it has to arrive.
+pub type Crossing = with_flow(Loss) | against_flow(Loss)
 
 // `pressures` has one for each of the plant's levels.
 pub fn Link.pressure(self, pressures: [F64]) -> F64 {
@@ -26,6 +27,7 @@ pub fn Link.pressure(self, pressures: [F64]) -> F64 {
   for crossing in @crossings {
     pressure = match crossing {
       :with_flow(lost) => lost.after(pressure)
+      :against_flow(lost) => lost.before(pressure)
     }
   }
 
@@ -47,8 +49,8 @@ pub data Unit {
 // What a rejection calls the steam that a stage expands, which has no connection of its own.
 pub fn Unit.throttled_inlet(self) -> Text { "{@name} inlet after losses" }
 
-// `heater` is a position in the plant's units.
-pub data Bleed { tap: Text, level: Size, link: Size, heater: Size }
+// `loss` is the bleed line's, and `heater` is a position in the plant's units.
+pub data Bleed { tap: Text, loss: Loss, level: Size, link: Size, heater: Size }
 
 // The links are in the order of the design's pipes, the bleeds are in order along the turbine, and
 // the units are in order from the boiler, with each drain pump after its heater.
@@ -155,6 +157,12 @@ pub fn Plant.free_levels(self) -> List<Size> {
 
 pub fn Plant.heater_name(self, bleed: Bleed) -> Str { @units[bleed.heater].name }
 
+// The pipe that brings a heater its steam, and what's lost in it.
+fn bleed_line(wired: Wiring, heater: Str) -> (Size, Crossing) {
+  link = wired.entering(heater, :steam)
+  (link, :with_flow(wired.part(wired.design.pipes[link].from).loss))
+}
+
 // The level that sets a pipe's pressure, and the losses on the way from there.
 fn level_of(wired: Wiring, pressures: [Level], pipe: Pipe) -> (Size, List<Crossing>) {
   proved require every level in pressures { level.follows(wired.design) }
@@ -169,16 +177,16 @@ fn level_of(wired: Wiring, pressures: [Level], pipe: Pipe) -> (Size, List<Crossi
       return (own, [])
     }
     :reheater(_) | :condenser(_) => (wired.entering(source.name, :main), :with_flow(source.loss))
-    :open_heater => (wired.entering(source.name, :steam), :with_flow(:zero))
-    :closed_heater(_) if pipe.outlet == :drain =>
-      (wired.entering(source.name, :steam), :with_flow(:zero))
-    // The feed line is at the pressure of the next open heater or the boiler, which it has to
-    // enter.
-    :pump(_) | :closed_heater(_) | :mixer => (wired.leaving(target.name, :main), :with_flow(:zero))
+    :open_heater => bleed_line(wired, source.name)
+    :closed_heater(_) if pipe.outlet == :drain => bleed_line(wired, source.name)
+    // The feed line has just enough pressure to get through to the next open heater or the boiler.
+    :pump(_) | :closed_heater(_) | :mixer =>
+      (wired.leaving(target.name, :main), :against_flow(target.loss))
   }
 
   (level, crossings) = level_of(wired, pressures, wired.design.pipes[nearer])
-  (level, if crossing is :with_flow(:zero) { crossings } else { crossings + [crossing] })
+  is_lossless = crossing is :with_flow(:zero) | :against_flow(:zero)
+  (level, if is_lossless { crossings } else { crossings + [crossing] })
 }
 
 fn unit_of(wired: Wiring, pressures: [Level], part: Part) -> Unit {
@@ -256,7 +264,7 @@ pub fn Plant.new(take described: Design) -> Plant {
     tap = pressure.tap else continue
     link = wired.leaving(tap, :main)
     heater = units.find_where(unit => unit.side_inlets.has(link)) else panic("a tap feeds a heater")
-    bleeds.push(Bleed { tap, level, link, heater })
+    bleeds.push(Bleed { tap, loss: wired.part(tap).loss, level, link, heater })
   }
 
   routes = bleeds.map(bleed => shares_of(layout, bleed.tap))

@@ -28,6 +28,53 @@ test "each link has its pressure, and its flow in terms of the bleeds" {
     ]
 }
 
+// The pressure at each connection of the station, once these parts are given these losses.
+fn station_pressures(losses: [(Str, Loss)], drain_pump_feeds: Str) -> Map<Text, F64> {
+  var described = plant_file.read(
+    samples.text("station.plant").replace("mixer.drains", "{drain_pump_feeds}.drains")
+  )
+  for (name, lost) in losses {
+    for edit part in described.parts {
+      if part.name == name { part.loss = lost }
+    }
+  }
+
+  plant = Plant(described)
+  Map.of(plant.links, link => (copy link.label, link.pressure(plant.described_pressures())))
+}
+
+test "a pump covers just the losses up to the next open heater or the boiler" {
+  found = station_pressures(
+    [
+      ("boiler", :share(0.1)),
+      ("h7", :amount(100.0)),
+      ("h6", :share(0.01)),
+      ("t5", :share(0.05)),
+      ("h4", :amount(50.0)),
+      ("h1", :amount(20.0)),
+    ],
+    "mixer",
+  )
+  expect found["boiler -> hp"] == 16_000.0
+  expect found["h7 -> boiler"] == 17_777.8
+  expect found["h6 -> h7"] == 17_877.8
+  expect found["feed-pump -> h6"] == 18_058.4
+  expect found["t5 -> deaerator.steam"] == 2000.0
+  expect found["deaerator -> feed-pump"] == 1900.0 and found["h4 -> deaerator"] == 1900.0
+  expect found["h1 -> h2"] == 1950.0
+  expect found["condensate-pump -> h1"] == 1970.0
+}
+
+test "a drain pump delivers the pressure of the mixer or open heater that it feeds" {
+  (part, pressure) = each(("mixer", 1950.0), ("deaerator", 1900.0))
+  found = station_pressures(
+    [("t5", :share(0.05)), ("h4", :amount(50.0)), ("h2", :amount(30.0)), ("t2", :share(0.04))],
+    part,
+  )
+  expect found["h2.drain -> drain-pump"] == 240.0
+  expect found["drain-pump -> {part}.drains"] == pressure
+}
+
 fn free_levels(text: Str) -> List<Text> {
   plant_of(text).levels.filter(level => level.is_free).map(level => level.label)
 }

@@ -64,7 +64,13 @@ test "a pressure needs a unit, and has to be above zero" {
 fn loss_of(line: Str) -> Loss { read("{line}\nlimit wetness=12%").parts[0].loss }
 
 test "a loss is a share or an amount, and one of zero is the same as none" {
-  part = each("stage s efficiency=75%", "reheater r temperature=500C")
+  part = each(
+    "boiler b pressure=16MPa temperature=540C",
+    "stage s efficiency=75%",
+    "tap t stage=s pressure=exhaust fixed",
+    "reheater r temperature=500C",
+    "closed-heater h ttd=3K",
+  )
   expect loss_of("{part} loss=2.5%") == :share(0.025)
   expect loss_of("{part} loss={each("110kPa", "1.1bar", "0.11MPa")}") == :amount(110.0)
   expect loss_of("{part} {each("", "loss=0%", "loss=0kPa", "loss=0.0bar", "loss=-0MPa")}") == :zero
