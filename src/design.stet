@@ -51,6 +51,11 @@ pub data Pipe { from: Text, outlet: Outlet, to: Text, inlet: Inlet, line: Size }
 
 pub fn Pipe.label(self) -> Text { "{@from}{@outlet.suffix} -> {@to}{@inlet.suffix}" }
 
+// In the order of the plant file.
+pub fn Design.parts_with_losses(self) -> List<Part> {
+  @parts.filter(part => part.loss is not :zero)
+}
+
 pub fn Kind.is_heater(self) -> Bool { self is :open_heater | :closed_heater(_) }
 
 pub fn Kind.takes_loss(self) -> Bool {

@@ -39,18 +39,19 @@ fn load<T: Owned>(file: cli.File, parse: fn(Str) -> T fails Mistake) -> T {
   }
 }
 
-fn described_report(plant: Plant, described: Balance) -> List<Text> {
+fn described_report(plant: Plant, described: Balance) -> List<Text?> {
   proved require described.obeys_rules(plant)
   proved require plant.is_as_described(described.pressures)
 
   [
     report.states("as described", plant, described),
+    report.losses(plant, described),
     report.energy(described),
     report.efficiency("as described", described),
   ]
 }
 
-fn optimized_report(plant: Plant, tables: Tables, described: Balance) -> List<Text> {
+fn optimized_report(plant: Plant, tables: Tables, described: Balance) -> List<Text?> {
   proved require described.obeys_rules(plant)
   proved require plant.is_as_described(described.pressures)
 
@@ -58,6 +59,7 @@ fn optimized_report(plant: Plant, tables: Tables, described: Balance) -> List<Te
   [
     report.pressures(plant, described, best, optimizer.restraints(plant, tables, best)),
     report.states("optimized", plant, best),
+    report.losses(plant, best),
     report.energy(best),
     report.efficiency("as described", described) + report.efficiency("optimized", best),
     report.heater_worth(plant, worth.study(plant, tables, best)),
@@ -77,7 +79,7 @@ fn run(options: Options) -> Text {
     optimized_report(plant, tables, described)
   }
 
-  sections.join("\n")
+  sections.filter_map(section => section).join("\n")
 }
 
 fn report_error(exit_code: u8, message: Str) -> u8 {

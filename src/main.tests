@@ -6,6 +6,7 @@ import ./trains
 
 const textbook = samples.text("reheat.plant")
 const reports = embed "../test/reports/"
+const loss_cases = embed "../test/losses/"
 
 fn report_named(name: Str) -> Text {
   (_, bytes) = reports.first_where(((file, _)) => file == name) else panic("no such report")
@@ -87,5 +88,48 @@ test "a reader that goes away ends the tool with 141" with scenarios {
     process = start_command("plant sat sup")
     process.close_output()
     expect process.wait_for_exit(1m) == 141
+  })
+}
+
+fn loss_case(name: Str) -> Text {
+  (_, bytes) = loss_cases.first_where(((file, _)) => file == name) else panic("no such case")
+  bytes.utf8_lossy()
+}
+
+// The owner's cases of losses come with coarser tables of their own.
+fn expect_case(options: Str, name: Str, expected: CommandResult) {
+  scenarios.run(main, autostart: false, files: loss_cases, () => {
+    expect run_command("{options}{name}.plant saturated.csv superheated.csv") == expected
+  })
+}
+
+test "the owner's plants with losses have the owner's reports" with scenarios {
+  (options, name) =
+    each(("--as-described ", "reheat"), ("--as-described ", "zero"), ("", "no-heaters"))
+  expect_case(options, name, CommandResult { stdout: loss_case("{name}.txt") })
+}
+
+test "the owner's faulty losses are rejected" with scenarios {
+  (name, reason) = each(
+    (
+      "tap-at-inlet",
+      "pressures must fall strictly along the turbine, but lp-tap at 617.4 kPa follows lp inlet after losses at 617.4 kPa",
+    ),
+    ("uphill", "h2.drain -> h1.drains can't drain from 494 up to 500 kPa"),
+    ("none-left", "the loss in lp-tap would leave no pressure, from the 300 kPa going in"),
+  )
+  expected = CommandResult { exit_code: 1, stderr: "bleed: design rejected: {reason}\n" }
+  expect_case(each("", "--as-described "), name, expected)
+}
+
+test "a loss of 100% is a mistake in the file" with scenarios {
+  message = "loss should be from 0% to below 100%, or a pressure of zero or more, such as 0.5bar"
+  expected = CommandResult { exit_code: 2, stderr: "bleed: whole-share.plant:4: {message}\n" }
+  expect_case("", "whole-share", expected)
+}
+
+test "losses of zero leave the optimized report as it was" with scenarios {
+  with_plant(loss_case("zero.plant"), () => {
+    expect run_command("plant sat sup") == CommandResult { stdout: report_named("reheat.txt") }
   })
 }

@@ -1,6 +1,7 @@
 // The sections of what the command prints.
 import unicode { Align }
 import ./balance { Balance }
+import ./design { Part }
 import ./optimizer { Restraint }
 import ./plant { Plant }
 import ./steam { Phase }
@@ -82,6 +83,31 @@ pub fn states(title: Str, plant: Plant, solved: Balance) -> Text {
     :right,
     :right,
   ])
+}
+
+fn loss_row(plant: Plant, solved: Balance, part: Part) -> List<Text> {
+  wired = plant.layout.wired
+  leaving = wired.leaving(part.name, :main)
+  link = if part.kind is :tap(_) { leaving } else { wired.entering(part.name, :main) }
+  inlet = solved.streams.states[link].pressure
+
+  // No connection shows the far side of a stage's valves or a bleed line.
+  outlet = if part.kind is :stage(_) | :tap(_) {
+    part.loss.after(inlet)
+  } else {
+    solved.streams.states[leaving].pressure
+  }
+
+  [part.name, units.kilopascals(inlet), units.kilopascals(outlet)]
+}
+
+// Returns none for a plant with no losses.
+pub fn losses(plant: Plant, solved: Balance) -> Text? {
+  proved require solved.obeys_rules(plant)
+
+  rows = plant.design().parts_with_losses().map(part => loss_row(plant, solved, part))
+  if rows.is_empty() { return none }
+  section("Pressure losses", [["part", "in kPa", "out kPa"]] + rows, [:left, :right, :right])
 }
 
 pub fn energy(solved: Balance) -> Text {
