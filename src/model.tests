@@ -8,7 +8,7 @@ import ./plant { Plant }
 import ./rejection { Rejection }
 import ./samples
 import ./steam { Tables }
-import ./trains { Heater, Station, Train }
+import ./trains { Drop, Heater, Station, Train }
 
 // Where between `low` and `high` a rising function reaches `value`.
 fn solve_for(value: F64, low: F64, high: F64, rising: fn(F64) -> F64) -> F64 {
@@ -55,11 +55,28 @@ fn pumped(temperature: F64, from: F64, to: F64, percent: F64) -> (F64, F64) {
   (enthalpy, enthalpy + volume * (to - from) / (percent / 100.0))
 }
 
+// The pressure at which heater `at` gets its steam.
+fn shell_pressure(station: Station, at: Int) -> F64 {
+  station.bleeds[at].tap_loss.outlet(station.tap_pressure(at))
+}
+
 // The pressure that the water is pumped to on its way out of heater `at`.
 fn line_pressure(station: Station, at: Int) -> F64 {
-  next = station.bleeds[..at].find_last_where(bleed => bleed.heater is :open)
-    else return station.pressure
-  station.tap_pressure(next)
+  if at == 0 { return station.boiler_loss.inlet(station.pressure) }
+  next = station.bleeds[at - 1]
+  if next.heater is :open { return shell_pressure(station, at - 1) }
+  next.feed_loss.inlet(line_pressure(station, at - 1))
+}
+
+// The pressure from which stage `number` expands its steam.
+fn throttled_pressure(station: Station, number: Int) -> F64 {
+  supplied = if station.stages.get(number - 1) is some(earlier) {
+    earlier.reheat_loss.outlet(earlier.exhaust)
+  } else {
+    station.pressure
+  }
+
+  station.stages[number].valve_loss.outlet(supplied)
 }
 
 // The enthalpies of the steam, and the wetness of each stage's exhaust.
@@ -70,17 +87,22 @@ fn turbine_of(station: Station) -> Turbine {
   var steam =
     if97.vapor(station.pressure, station.temperature else if97.boiling_point(station.pressure))
   for number, stage in station.stages {
+    turbine.inlets.push(steam.enthalpy)
+    if stage.valve_loss is not :nothing {
+      steam =
+        steam_where(throttled_pressure(station, number), steam.enthalpy, point => point.enthalpy).0
+    }
+
     for at, bleed in station.bleeds {
       if bleed.stage != number { continue }
       turbine.taps.push(expanded(steam, station.tap_pressure(at), stage.efficiency).0.enthalpy)
     }
 
     (exhaust, wetness) = expanded(steam, stage.exhaust, stage.efficiency)
-    turbine.inlets.push(steam.enthalpy)
     turbine.exhausts.push(exhaust.enthalpy)
     turbine.wetness.push(wetness)
     steam = if stage.reheat is some(temperature) {
-      if97.vapor(stage.exhaust, temperature)
+      if97.vapor(stage.reheat_loss.outlet(stage.exhaust), temperature)
     } else {
       exhaust
     }
@@ -91,10 +113,10 @@ fn turbine_of(station: Station) -> Turbine {
 
 // The temperature of the condensate that leaves heater `at`, whose feedwater comes in as `inlet`.
 fn drain_temperature(station: Station, at: Int, inlet: F64) -> F64 {
-  condensing = if97.boiling_point(station.tap_pressure(at))
+  condensing = if97.boiling_point(shell_pressure(station, at))
   if station.bleeds[at].heater is :open { return condensing }
   approach = station.bleeds[at].dca else return condensing
-  line = line_pressure(station, at)
+  line = line_pressure(station, at + 1)
   min(condensing, approach + solve_for(inlet, 10.0, 330.0, trial => water(trial, line).0))
 }
 
@@ -119,7 +141,7 @@ fn FeedLine.pass(edit self, station: Station, taps: [F64]) {
   var feed = 1.0, drains = 0.0, drain_heat = 0.0
   for at, bleed in station.bleeds {
     (steam, inlet) = (taps[at], @passed[at + 1])
-    (pressure, line) = (station.tap_pressure(at), line_pressure(station, at))
+    (pressure, line) = (shell_pressure(station, at), line_pressure(station, at))
     (drain, raised) =
       pumped(drain_temperature(station, at, inlet), pressure, line, bleed.pump_efficiency)
     heated = water(if97.boiling_point(pressure) - bleed.ttd, line).0
@@ -183,6 +205,36 @@ pub fn by_hand(station: Station) -> Answer {
   Answer { bleeds: line.bleeds, wetness: turbine.wetness, efficiency: electricity / fuel }
 }
 
+// Whether the two are out of order, or so close that rounding could decide.
+fn may_exceed(low: F64, high: F64) -> Bool { low > high * (1.0 - 2e-5) }
+
+// Whether the losses leave the pressures out of order, in the way that this rejection says.
+fn has_pressure_fault(station: Station, reason: Rejection) -> Bool {
+  for number, stage in station.stages {
+    first = station.bleeds.find_where(bleed => bleed.stage == number)
+    highest = first.map(at => station.tap_pressure(at)) else stage.exhaust
+    if may_exceed(highest, throttled_pressure(station, number)) {
+      return reason is :not_falling(_, _)
+    }
+  }
+
+  for at, bleed in station.bleeds {
+    (shell, line) = (shell_pressure(station, at), line_pressure(station, at))
+    is_found = match reason {
+      :pump_lowers(pump, _, _) => pump == "p{at}" and may_exceed(shell, line)
+      :boils(place) => place.name.starts_with("h{at} ->")
+        and if97.boiling_point(shell) - bleed.ttd > if97.boiling_point(line) - 0.05
+      :drains_uphill(link, _, _) =>
+        link.starts_with("h{at}.drain -> h") and may_exceed(shell_pressure(station, at + 1), shell)
+      else => false
+    }
+
+    if is_found { return true }
+  }
+
+  false
+}
+
 // How far the program may be from the model, which is all down to interpolation in its tables.
 pub data Tolerance { bleed: F64, wetness: F64, efficiency: F64 }
 
@@ -224,7 +276,7 @@ fn compare(station: Station, tables: Tables, tolerance: Tolerance) -> Bool {
     expect match reason {
       :negative_flow(_, _) => answer.bleeds.any(bleed => bleed < tolerance.bleed)
       :too_wet(_, _, _) => answer.wetness.any(wetness => wetness > limit - tolerance.wetness)
-      else => false
+      else => has_pressure_fault(station, reason)
     }
 
     return false
@@ -235,7 +287,7 @@ fn compare(station: Station, tables: Tables, tolerance: Tolerance) -> Bool {
 }
 
 test "any station has the model's answer, or a fault that the model finds too" (seed: u64) {
-  _ = compare(trains.draw(seed, 5), samples.tables, usual)
+  _ = compare(trains.draw_either(seed, 5), samples.tables, usual)
 }
 
 fn features(station: Station) -> List<Bool> {
@@ -251,13 +303,34 @@ fn features(station: Station) -> List<Bool> {
   ] + Heater.all.map(heater => station.bleeds.any(bleed => bleed.heater == heater))
 }
 
-test "with fine tables the answers are much closer, whichever two features meet" {
-  set_time_limit(120s)
+fn expect_close_agreement(stations: [Station], features_of: fn(Station) -> List<Bool>) {
   tables = books.fine().tables()
   tight = Tolerance { bleed: 0.0001, wetness: 0.0002, efficiency: 0.00005 }
-  stations = List.filled_by(600, seed => trains.draw(u64(seed), 5))
-  accepted = stations.filter(station => compare(station, tables, tight)).map(features)
+  accepted = stations.filter(station => compare(station, tables, tight)).map(features_of)
   for one in 0..accepted[0].size {
     for other in 0..=one { expect accepted.count(has => has[one] and has[other]) >= 5 }
   }
+}
+
+test "with fine tables the answers are much closer, whichever two features meet" {
+  set_time_limit(120s)
+  expect_close_agreement(List.filled_by(600, seed => trains.draw(u64(seed), 5)), features)
+}
+
+// Whether each kind of part has a loss.
+fn loss_features(station: Station) -> List<Bool> {
+  kinds: List<List<Drop>> = [
+    [station.boiler_loss],
+    station.stages.map(stage => stage.valve_loss),
+    station.stages.map(stage => stage.reheat_loss),
+    station.bleeds.map(bleed => bleed.tap_loss),
+    station.bleeds.map(bleed => bleed.feed_loss),
+  ]
+  kinds.map(drops => drops.any(drop => drop is not :nothing))
+}
+
+test "they're as close with losses, whichever feature each kind of loss meets" {
+  set_time_limit(120s)
+  stations = List.filled_by(600, seed => trains.draw_with_losses(u64(seed), 5))
+  expect_close_agreement(stations, station => features(station) + loss_features(station))
 }

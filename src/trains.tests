@@ -8,8 +8,41 @@ pub type Heater = open | drains_back | drains_to_condenser | pumped_forward
 // From the highest pressure to the lowest.
 pub type Train = List<Heater> where it.size <= 5
 
+// A pressure loss. The hand method's arithmetic is its own, and doesn't round.
+pub type Drop = nothing | percent(F64) | kilopascals(F64)
+
+pub fn Drop.outlet(self, inlet: F64) -> F64 {
+  match self {
+    :nothing => inlet
+    :percent(percent) => inlet - inlet * percent / 100.0
+    :kilopascals(amount) => inlet - amount
+  }
+}
+
+pub fn Drop.inlet(self, outlet: F64) -> F64 {
+  match self {
+    :nothing => outlet
+    :percent(percent) => outlet * 100.0 / (100.0 - percent)
+    :kilopascals(amount) => outlet + amount
+  }
+}
+
+fn Drop.setting(self) -> Text {
+  match self {
+    :nothing => ""
+    :percent(percent) => "loss={percent}%"
+    :kilopascals(amount) => "loss={amount}kPa"
+  }
+}
+
 // The last stage's exhaust is the condenser's pressure. Efficiencies are percentages.
-pub data Cylinder { exhaust: F64, efficiency: F64, reheat: F64? = none }
+pub data Cylinder {
+  exhaust: F64,
+  efficiency: F64,
+  reheat: F64? = none,
+  valve_loss: Drop = :nothing,
+  reheat_loss: Drop = :nothing,
+}
 
 // A tap and its heater, which are named t0 and h0 if `number` is 0. With no pressure, it bleeds its
 // stage's exhaust. An open heater has a pump after it, and a pumped drain has one too.
@@ -22,6 +55,8 @@ pub data Extraction {
   ttd: F64 = 0.0,
   dca: F64? = none,
   pump_efficiency: F64 = 75.0,
+  tap_loss: Drop = :nothing,
+  feed_loss: Drop = :nothing,
 }
 
 // Both lists are from the highest pressure to the lowest. With no temperature, the steam is dry.
@@ -34,6 +69,7 @@ pub data Station {
   generator_efficiency: F64 = 100.0,
   pump_efficiency: F64 = 75.0,
   max_wetness: F64 = 20.0,
+  boiler_loss: Drop = :nothing,
 }
 
 pub fn Station.tap_pressure(self, at: Int) -> F64 {
@@ -122,14 +158,49 @@ pub fn draw(seed: u64, max_heaters: Int) -> Station {
   }
 }
 
+// Up to 12% of this pressure, written either way, or often nothing.
+fn draw_drop(edit rng: Rng, pressure: F64) -> Drop {
+  percent = whole(edit rng, 1, 120) / 10.0
+  match rng.below(3) {
+    0 => :nothing
+    1 => :percent(percent)
+    else => :kilopascals((pressure * percent).ceil() / 100.0)
+  }
+}
+
+// The same station as `draw` gives, with losses. They may leave its pressures out of order.
+pub fn draw_with_losses(seed: u64, max_heaters: Int) -> Station {
+  var rng = random.new(~seed), station = draw(seed, max_heaters), inlet = station.pressure
+  station.boiler_loss = draw_drop(edit rng, inlet)
+  for edit stage in station.stages {
+    stage.valve_loss = draw_drop(edit rng, inlet)
+    inlet = stage.exhaust
+    if stage.reheat is not none { stage.reheat_loss = draw_drop(edit rng, inlet) }
+  }
+
+  for at in 0..station.bleeds.size {
+    pressure = station.tap_pressure(at)
+    edit bleed = station.bleeds[at]
+    bleed.tap_loss = draw_drop(edit rng, pressure)
+    if bleed.heater is not :open { bleed.feed_loss = draw_drop(edit rng, 2.0 * pressure) }
+  }
+
+  station
+}
+
+// The test that calls this runs twice, without losses and with them.
+pub fn draw_either(seed: u64, max_heaters: Int) -> Station {
+  if each(false, true) { draw_with_losses(seed, max_heaters) } else { draw(seed, max_heaters) }
+}
+
 fn Station.turbine_lines(self) -> List<Text> {
   var lines = List<Text>(), steam_line = "boiler"
   for at, stage in @stages {
     exhaust = if at + 1 < @stages.size { "exhaust={stage.exhaust}kPa" } else { "" }
-    lines.push("stage s{at} {exhaust} efficiency={stage.efficiency}%")
+    lines.push("stage s{at} {exhaust} efficiency={stage.efficiency}% {stage.valve_loss.setting()}")
     steam_line.add(" -> s{at}")
     if stage.reheat is some(temperature) {
-      lines.push("reheater r{at} temperature={temperature}C")
+      lines.push("reheater r{at} temperature={temperature}C {stage.reheat_loss.setting()}")
       steam_line.add(" -> r{at}")
     }
   }
@@ -144,10 +215,11 @@ fn Station.heater_lines(self) -> List<Text> {
     n = bleed.number
     pressure = if bleed.pressure is some(inside) { "{inside}kPa" } else { "exhaust" }
     fixed = if bleed.is_fixed { "fixed" } else { "" }
-    lines.push("tap t{n} stage=s{bleed.stage} pressure={pressure} {fixed}\nt{n} -> h{n}.steam")
+    tap = "tap t{n} stage=s{bleed.stage} pressure={pressure} {fixed} {bleed.tap_loss.setting()}"
+    lines.push("{tap}\nt{n} -> h{n}.steam")
 
     dca = if bleed.dca is some(approach) { "dca={approach}K" } else { "" }
-    closed = "closed-heater h{n} ttd={bleed.ttd}K {dca}"
+    closed = "closed-heater h{n} ttd={bleed.ttd}K {dca} {bleed.feed_loss.setting()}"
     lines.push(if bleed.heater is :open { "open-heater h{n}" } else { closed })
 
     pump = "pump p{n} efficiency={bleed.pump_efficiency}%"
@@ -170,8 +242,9 @@ fn Station.heater_lines(self) -> List<Text> {
 // The plant file.
 pub fn Station.text(self) -> Text {
   temperature = if @temperature is some(degrees) { "{degrees}C" } else { "saturated" }
+  steam = "pressure={@pressure}kPa temperature={temperature}"
   lines: List<Text> = [
-    "boiler boiler pressure={@pressure}kPa temperature={temperature} efficiency={@boiler_efficiency}%",
+    "boiler boiler {steam} efficiency={@boiler_efficiency}% {@boiler_loss.setting()}",
     "condenser condenser pressure={@condenser_pressure()}kPa",
     "pump pump efficiency={@pump_efficiency}%",
     "generator efficiency={@generator_efficiency}%",

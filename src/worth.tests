@@ -101,7 +101,7 @@ fn pressure_after(cycle: Cycle, name: Str) -> F64 {
 
 test "each row of any station's table has the model's answer for just those heaters" (seed: u64) {
   set_time_limit(120s)
-  station = trains.draw(seed, 3)
+  station = trains.draw_either(seed, 3)
   plant = station.plant()
   best = best_of(plant) catch Rejection(_) { return }
   found = study(plant, tables, best)
