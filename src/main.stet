@@ -45,7 +45,7 @@ fn described_report(plant: Plant, described: Balance) -> List<Text?> {
 
   [
     report.states("as described", plant, described),
-    report.losses(plant, described),
+    report.losses(plant, described, none),
     report.energy(described),
     report.efficiency("as described", described),
   ]
@@ -59,7 +59,7 @@ fn optimized_report(plant: Plant, tables: Tables, described: Balance) -> List<Te
   [
     report.pressures(plant, described, best, optimizer.restraints(plant, tables, best)),
     report.states("optimized", plant, best),
-    report.losses(plant, best),
+    report.losses(plant, best, worth.without_each_loss(plant, tables, best)),
     report.energy(best),
     report.efficiency("as described", described) + report.efficiency("optimized", best),
     report.heater_worth(plant, worth.study(plant, tables, best)),

@@ -104,8 +104,12 @@ fn expect_case(options: Str, name: Str, expected: CommandResult) {
 }
 
 test "the owner's plants with losses have the owner's reports" with scenarios {
-  (options, name) =
-    each(("--as-described ", "reheat"), ("--as-described ", "zero"), ("", "no-heaters"))
+  (options, name) = each(
+    ("--as-described ", "reheat"),
+    ("--as-described ", "zero"),
+    ("", "no-heaters"),
+    ("", "pumped-drain"),
+  )
   expect_case(options, name, CommandResult { stdout: loss_case("{name}.txt") })
 }
 

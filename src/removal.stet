@@ -1,4 +1,4 @@
-// Takes heaters out of a plant, and joins up what's left.
+// Takes a loss or some heaters out of a plant, and joins up what's left.
 import ./design { Design, Part, Pipe }
 import ./layout { Layout }
 import ./plant { Plant }
@@ -75,5 +75,18 @@ pub fn with_only(plant: Plant, kept: [Text]) -> Plant {
 
   Plant(Design { ..plant.design(), parts, pipes }) catch _ {
     panic("taking heaters out leaves a well-formed plant")
+  }
+}
+
+// The same plant, except that this part loses no pressure.
+pub fn without_loss(plant: Plant, name: Str) -> Plant {
+  claim identical(result.design().max_wetness, plant.design().max_wetness)
+
+  parts = plant.design().parts.map(part => {
+    if part.name == name { Part { ..part, loss: :zero } } else { part }
+  })
+
+  Plant(Design { ..plant.design(), parts }) catch _ {
+    panic("taking a loss away leaves a well-formed plant")
   }
 }

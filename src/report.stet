@@ -6,7 +6,7 @@ import ./optimizer { Restraint }
 import ./plant { Plant }
 import ./steam { Phase }
 import ./units
-import ./worth { Study }
+import ./worth { Cycle, Study }
 
 fn section(title: Str, rows: [List<Text>], alignments: [Align]) -> Text {
   lines = unicode.format_table(rows, alignments).lines().map(line => "  {line}".trim_end() + "\n")
@@ -101,13 +101,31 @@ fn loss_row(plant: Plant, solved: Balance, part: Part) -> List<Text> {
   [part.name, units.kilopascals(inlet), units.kilopascals(outlet)]
 }
 
-// Returns none for a plant with no losses.
-pub fn losses(plant: Plant, solved: Balance) -> Text? {
-  proved require solved.obeys_rules(plant)
+// It's rounded first, so that a loss that costs next to nothing isn't shown as -0.000.
+fn points_lost(with_loss: F64, without_loss: F64?) -> Text {
+  efficiency = without_loss else return "rejected"
+  (100.0 * (efficiency - with_loss)).round_to(3).to_fixed(3)
+}
 
-  rows = plant.design().parts_with_losses().map(part => loss_row(plant, solved, part))
+// Returns none for a plant with no losses. Only the optimized report has `without_each`, which is
+// the design without each loss in turn.
+pub fn losses(plant: Plant, solved: Balance, without_each: List<Cycle?>?) -> Text? {
+  proved require solved.obeys_rules(plant)
+  proved require if without_each is some(cycles) {
+    every cycle in cycles { worth.is_fair(cycle, plant.design()) }
+  }
+
+  var heading: List<Text> = ["part", "in kPa", "out kPa"]
+  var rows = plant.design().parts_with_losses().map(part => loss_row(plant, solved, part))
   if rows.is_empty() { return none }
-  section("Pressure losses", [["part", "in kPa", "out kPa"]] + rows, [:left, :right, :right])
+  if without_each is some(cycles) {
+    heading.push("points lost")
+    for at, cycle in cycles {
+      rows[at].push(points_lost(solved.efficiency, cycle?.best.efficiency))
+    }
+  }
+
+  section("Pressure losses", [heading] + rows, [:left, :right, :right, :right])
 }
 
 pub fn energy(solved: Balance) -> Text {

@@ -4,3 +4,10 @@ test "a row with no acceptable design says so, and the next has no gain to show"
     .map(line => line.words().list().join(" "))
   expect rows == ["0 30.000", "1 a 40.000 10.000 25.00", "2 b rejected", "3 c 45.000"]
 }
+
+test points_lost {
+  0.4, 0.40123   => "0.123"
+  0.4, 0.39877   => "-0.123"
+  0.4, 0.3999999 => "0.000"
+  0.4, none      => "rejected"
+}

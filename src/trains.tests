@@ -188,6 +188,23 @@ pub fn draw_with_losses(seed: u64, max_heaters: Int) -> Station {
   station
 }
 
+// The same station, except that the part with this name loses nothing.
+pub fn Station.without_loss(self, name: Str) -> Station {
+  var station = copy self
+  if name == "boiler" { station.boiler_loss = :nothing }
+  for at, edit stage in station.stages {
+    if name == "s{at}" { stage.valve_loss = :nothing }
+    if name == "r{at}" { stage.reheat_loss = :nothing }
+  }
+
+  for edit bleed in station.bleeds {
+    if name == "t{bleed.number}" { bleed.tap_loss = :nothing }
+    if name == "h{bleed.number}" { bleed.feed_loss = :nothing }
+  }
+
+  station
+}
+
 // The test that calls this runs twice, without losses and with them.
 pub fn draw_either(seed: u64, max_heaters: Int) -> Station {
   if each(false, true) { draw_with_losses(seed, max_heaters) } else { draw(seed, max_heaters) }

@@ -1,5 +1,5 @@
-// What each additional heater is worth. Starting from none, it adds whichever heater gains the
-// most, and optimizes the pressures again each time.
+// What each additional heater is worth, and what each loss costs. Both come from changing the
+// plant, and optimizing its pressures again.
 import ./balance { Balance }
 import ./design { Design }
 import ./optimizer
@@ -7,7 +7,7 @@ import ./plant { Plant }
 import ./removal
 import ./steam { Tables }
 
-// The design behind a row of the table: a plant with some of the heaters, at its best pressures.
+// The design behind a row of a table: a plant with fewer heaters or losses, at its best pressures.
 pub data Cycle { plant: Plant, best: Balance }
 
 // The design with this heater and those before it, or none if no acceptable one was found.
@@ -16,7 +16,7 @@ pub data Addition { heater: Text, cycle: Cycle? }
 pub data Study { without_heaters: Cycle?, additions: List<Addition> }
 
 // A row's design obeys the rules, with the student's own limit and the pressures that they fixed.
-spec fn is_fair(row: Cycle?, described: Design) -> Bool {
+pub spec fn is_fair(row: Cycle?, described: Design) -> Bool {
   opaque
 
   if row is some(cycle) {
@@ -31,13 +31,13 @@ pub spec fn Study.obeys_rules(self, described: Design) -> Bool {
     and every addition in @additions { is_fair(addition.cycle, described) }
 }
 
-// The best design with only these heaters. An exhaust whose tap is gone stays free to move, or the
-// gain from a better reheat pressure would be put down to that tap's heater.
-fn best_with(plant: Plant, tables: Tables, best: Balance, kept: [Text]) -> Cycle? {
+// The best design for what's left of the plant. An exhaust whose tap is gone stays free to move, or
+// the gain from a better reheat pressure would be put down to that tap's heater.
+fn optimized_again(plant: Plant, tables: Tables, best: Balance, take smaller: Plant) -> Cycle? {
   proved require plant.is_allowed_by(plant.design(), best.pressures)
+  proved require identical(smaller.design().max_wetness, plant.design().max_wetness)
   claim is_fair(result, plant.design())
 
-  smaller = removal.with_only(plant, kept)
   var pressures = List<F64>(), free = List<Size>()
   for at, level in smaller.levels {
     original = plant.levels.find_where(other => other.owner == level.owner)
@@ -60,7 +60,16 @@ fn best_with(plant: Plant, tables: Tables, best: Balance, kept: [Text]) -> Cycle
   Cycle { plant: smaller, best: optimized }
 }
 
-// `best` is the whole plant, optimized.
+// The best design with only these heaters.
+fn best_with(plant: Plant, tables: Tables, best: Balance, kept: [Text]) -> Cycle? {
+  proved require plant.is_allowed_by(plant.design(), best.pressures)
+  claim is_fair(result, plant.design())
+
+  optimized_again(plant, tables, best, removal.with_only(plant, kept))
+}
+
+// Starting from no heaters, this adds whichever gains the most. `best` is the whole plant,
+// optimized.
 pub fn study(plant: Plant, tables: Tables, best: Balance) -> Study {
   proved require best.obeys_rules(plant) and plant.is_allowed_by(plant.design(), best.pressures)
   claim result.obeys_rules(plant.design())
@@ -85,4 +94,15 @@ pub fn study(plant: Plant, tables: Tables, best: Balance) -> Study {
   for heater in waiting { additions.push(Addition { heater, cycle: whole }) }
 
   Study { without_heaters: best_with(plant, tables, best, []), additions }
+}
+
+// For each loss, in the order of the plant file, the best design without just that one, or none if
+// no acceptable one was found.
+pub fn without_each_loss(plant: Plant, tables: Tables, best: Balance) -> List<Cycle?> {
+  proved require plant.is_allowed_by(plant.design(), best.pressures)
+  claim every cycle in result { is_fair(cycle, plant.design()) }
+
+  plant.design().parts_with_losses().map(part => {
+    optimized_again(plant, tables, best, removal.without_loss(plant, part.name))
+  })
 }

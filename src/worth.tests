@@ -2,7 +2,7 @@ import ./model
 import ./plant_file
 import ./rejection { Rejection }
 import ./samples { tables }
-import ./trains { Station }
+import ./trains { Extraction, Station }
 
 fn best_of(plant: Plant) -> Balance {
   described = balance.solve(plant, tables, plant.described_pressures())
@@ -132,4 +132,56 @@ test "a row that could only pass by moving a fixed tap is rejected" {
   for edit bleed in station.bleeds { bleed.is_fixed = true }
   plant = station.plant()
   expect best_with(plant, tables, best_of(plant), ["h0", "h4"]) is none
+}
+
+test "each figure of points lost has the model's answer without just that loss" (seed: u64) {
+  set_time_limit(120s)
+  station = trains.draw_with_losses(seed, 3)
+  plant = station.plant()
+  best = best_of(plant) catch Rejection(_) { return }
+  parts = plant.design().parts_with_losses()
+  found = without_each_loss(plant, tables, best)
+  expect found.size == parts.size
+
+  for at, part in parts {
+    cycle = found[at] else continue
+    moved = station.with_free_pressures(name => pressure_after(cycle, name))
+    model.expect_agreement(moved.without_loss(part.name), cycle.plant, cycle.best, model.usual)
+  }
+}
+
+// The efficiency without this plant's first loss, if an acceptable design is found.
+fn without_first_loss(text: Str) -> F64? {
+  plant = Plant(plant_file.read(text))
+  without_each_loss(plant, tables, best_of(plant))[0]?.best.efficiency
+}
+
+test "the pressures are optimized again without a loss" {
+  text = samples.text("reheat.plant")
+  part = each("=480C", "=0.7MPa", "=2MPa", "=440C", "=0.3MPa", "=7.4K")
+  expect without_first_loss(text.replace(part, "{part} loss=30%")) is some(found)
+    and found.is_near(best_of(Plant(plant_file.read(text))).efficiency, 1e-7)
+}
+
+// The loss dries the last exhaust, and without it only a lower reheat pressure does.
+test "a plant that's too wet without a loss is moved until it's acceptable, if it may be" {
+  text = samples.text("pumped-drain.plant").replace("12%", "9%")
+  lossy = text.replace("reheater   temp", "reheater loss=30% temp")
+  lower = Plant(plant_file.read(text.replace("=4MPa", "=2MPa")))
+  expect without_first_loss(lossy) is some(found) and found.is_near(best_of(lower).efficiency, 1e-7)
+  expect without_first_loss(lossy.replace("=exhaust", "=exhaust fixed")) is none
+}
+
+// This tap is fixed too high to gain much, and its loss moves work from a poor pump to a good one.
+test "a loss can be worth having" {
+  var station = Station { ..trains.plain([:open]), pump_efficiency: 20.0 }
+  station.bleeds[0] = Extraction {
+    ..station.bleeds[0],
+    pressure: 11_000.0,
+    is_fixed: true,
+    tap_loss: :percent(10.0),
+  }
+
+  expect without_first_loss(station.text()) is some(found)
+    and found < best_of(station.plant()).efficiency
 }
