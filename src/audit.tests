@@ -1,7 +1,7 @@
 // Checks the rules in NOTES.md against a printed report and the plant file alone, as a student
 // could. The proofs stop at the values that the report is made from.
 import ./model
-import ./trains { Station }
+import ./trains { Drop, Station }
 
 // A line of the table of states. `flow` is a share of the boiler's.
 data Connection { outlet: Text, inlet: Text, flow: F64, pressure: F64, enthalpy: F64, wetness: F64 }
@@ -94,6 +94,61 @@ fn check_balances(station: Station, connections: [Connection]) {
   }
 }
 
+// The parts that have a loss in the plant file, in its order.
+fn written_losses(station: Station) -> List<(Text, Drop)> {
+  file = station.text()
+  file.lines().filter_map(line => {
+    value = try line.cut_text("loss=").1
+    name = copy (line.words().get(1) else panic("a part has a name"))
+    if value.strip_suffix("%") is some(percent) { return (name, Drop.percent(number(percent))) }
+    (name, Drop.kilopascals(number(value.trim_suffix("kPa"))))
+  })
+}
+
+// The pressures into and out of each part in the section on losses, which has to be as written.
+fn checked_losses(station: Station, report: Str) -> Map<Text, (F64, F64)> {
+  var found = Map<Text, (F64, F64)>()
+  written = written_losses(station)
+  expect report.contains("Pressure losses") == not written.is_empty()
+  if written.is_empty() { return found }
+
+  rows = rows_of(report, "Pressure losses")
+  expect rows.map(row => copy row[0]) == written.map(((name, _)) => copy name)
+  for at, (name, drop) in written {
+    (inlet, outlet) = (number(rows[at][1]), number(rows[at][2]))
+    expect 0.0 < outlet <= inlet and outlet.is_near(drop.outlet(inlet), 5.001e-6 * inlet)
+    found[name] = (inlet, outlet)
+  }
+
+  found
+}
+
+// Follows each connection into its part. Pressure rises only in a pump, and falls only in a stage,
+// a trap or a loss.
+fn check_pressures(station: Station, report: Str, connections: [Connection]) {
+  losses = checked_losses(station, report)
+  for pipe in connections {
+    (part, inlet) = pipe.inlet.cut('.')
+    has_drain = inlet is not none and connections.any(other => other.outlet == "{part}.drain")
+    onward = leaving(connections, if has_drain { "{part}.drain" } else { copy part }).pressure
+    if inlet == "drains" and not pipe.outlet.starts_with("p") {
+      expect onward <= pipe.pressure
+    } else if part.starts_with("p") {
+      expect onward >= pipe.pressure
+    } else {
+      lossy = if inlet == "steam" { pipe.outlet[..] } else { part }
+      (before, after) = losses.get(lossy) else (pipe.pressure, pipe.pressure)
+      expect before == pipe.pressure
+      expect if part.starts_with("s") { onward < after } else { onward == after }
+    }
+
+    // A tap is below its stage's throttled inlet too.
+    if pipe.outlet.starts_with("t") and losses.get(part_of(station, pipe.outlet)) is some(valves) {
+      expect pipe.pressure < valves.1
+    }
+  }
+}
+
 fn efficiency_in(report: Str, title: Str) -> F64 {
   (_, some(rest)) = report.cut_text("Overall efficiency, {title}: ") else panic("it's printed")
   number(rest.cut('%').0) / 100.0
@@ -110,6 +165,7 @@ pub fn check_design(station: Station, report: Str, title: Str) {
   connections = connections_in(report)
   check_pipes(station, connections)
   check_turbine(station, connections)
+  check_pressures(station, report, connections)
   check_balances(station, connections)
   by_hand = model.by_hand(station).efficiency
   expect efficiency_in(report, title).is_near(by_hand, model.usual.efficiency)
@@ -120,6 +176,11 @@ pub fn check_design(station: Station, report: Str, title: Str) {
 pub fn check_comparison(report: Str, before: Str, after: Str) {
   expect rows_of(report, "State at each") == rows_of(after, "State at each")
   expect rows_of(report, "Energy") == rows_of(after, "Energy")
+  if after.contains("Pressure losses") {
+    rows = rows_of(report, "Pressure losses")
+    expect rows.all(row => row.size == 4)
+    expect rows.map(row => copy row[..3]) == rows_of(after, "Pressure losses")
+  }
 
   optimized = efficiency_in(report, "optimized")
   expect optimized == efficiency_in(after, "as described")

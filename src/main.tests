@@ -32,7 +32,7 @@ test "the textbook plant's whole report" with scenarios {
 test "any station's printed report obeys the rules, and its pressures can be put back" (seed: u64)
     with scenarios {
   set_time_limit(120s)
-  station = trains.draw(seed, 3)
+  station = trains.draw_either(seed, 3)
   with_plant(station.text(), () => {
     before = run_command("--as-described plant sat sup")
     full = run_command("plant sat sup")
