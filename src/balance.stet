@@ -99,7 +99,7 @@ fn pressure_left(part: Str, lost: Loss, inlet: F64) -> F64 {
 
 // A stage's first level is its highest, so the others are below its inlet if that one is.
 fn check_below(plant: Plant, pressures: [F64], stage: Unit, inlet: F64) {
-  first = plant.links[stage.side_outlets.first() else stage.outlet].level
+  first = plant.links[stage.first_outlet()].level
   if not (pressures[first] < inlet) {
     fail Rejection.not_falling(
       Place { name: stage.throttled_inlet(), pressure: inlet },
@@ -136,8 +136,7 @@ fn check_flow(plant: Plant, link: Size, flow: F64) {
 }
 
 fn check_drains(plant: Plant, streams: Streams, unit: Unit) {
-  shell = if unit.kind is :closed_heater(_) { unit.side_outlets[0] } else { unit.outlet }
-  to = streams.states[shell].pressure
+  to = streams.states[unit.shell()].pressure
   for link in unit.side_inlets {
     from = streams.states[link].pressure
     if from < to {

@@ -15,7 +15,7 @@ const steps: List<F64> = List.filled_by(14, at => 0.5.powi(at))
 // How much efficiency the search will give up for room to move, as it closes in on the rules.
 const cautions: List<F64> = [1e-3, 3e-4, 1e-4, 3e-5, 1e-5, 3e-6, 1e-6, 0.0]
 
-// The search may be stuck if a bleed, or an exhaust's room to get wetter, is below this.
+// The search may be stuck if a bleed, an exhaust's room to get wetter or a gap is below this.
 const slim = 0.001
 
 // Rounding can leave an acceptable design with a margin that's just below zero.
@@ -52,8 +52,33 @@ fn attempt(plant: Plant, tables: Tables, pressures: [F64]) -> Balance? {
   balance.solve(plant, tables, pressures) catch _ { none }
 }
 
-// How far a design is from each rule that several pressures share: its bleeds, and how much wetter
-// each exhaust could be. Superheat counts as dryness, or a limit of 0% would give no warning.
+// The room that's left, as a share of the higher pressure, below each throttled inlet and each
+// drain that a loss bears on. Two pressures with no loss between them keep their order by moving as
+// one.
+fn gaps_at_losses(plant: Plant, solved: Balance) -> List<F64> {
+  states = solved.streams.states
+  var gaps = List<F64>()
+  for unit in plant.units {
+    if unit.kind is :stage(_)
+        and (unit.loss is not :zero or plant.links[unit.inlet].is_past_loss()) {
+      throttled = unit.loss.after(states[unit.inlet].pressure)
+      gaps.push(1.0 - states[unit.first_outlet()].pressure / throttled)
+    }
+
+    for link in unit.side_inlets {
+      if plant.design().pipes[link].outlet != :drain { continue }
+      if plant.links[link].is_past_loss() or plant.links[unit.shell()].is_past_loss() {
+        gaps.push(1.0 - states[unit.shell()].pressure / states[link].pressure)
+      }
+    }
+  }
+
+  gaps
+}
+
+// How far a design is from each rule that several pressures share: its bleeds, how much wetter
+// each exhaust could be, and the gaps at its losses. Superheat counts as dryness, or a limit of 0%
+// would give no warning.
 fn margins(plant: Plant, tables: Tables, solved: Balance) -> List<F64> {
   var found = plant.bleeds.map(bleed => solved.streams.flows[bleed.link])
   for unit in plant.units {
@@ -64,7 +89,7 @@ fn margins(plant: Plant, tables: Tables, solved: Balance) -> List<F64> {
     found.push(plant.design().max_wetness - wetness)
   }
 
-  found
+  found + gaps_at_losses(plant, solved)
 }
 
 // What the search climbs. With some caution, this falls away steeply just before a rule is broken.

@@ -165,8 +165,8 @@ test "the search follows the edge where the exhaust is at its wetness limit" {
 
 // A station whose search is likely to meet a rule. Its wetness limit is barely met, and its drains
 // all run back, which can leave a lower heater with no need of steam.
-fn hemmed_in(seed: u64) -> Plant {
-  var station = trains.draw(seed, 4)
+fn hemmed_in(take drawn: Station) -> Plant {
+  var station = drawn
   for edit bleed in station.bleeds { bleed.heater = :drains_back }
   wettest = model.by_hand(station).wetness.max_by(wetness => wetness) else panic("it has a stage")
   station.max_wetness = (100.0 * wettest + 0.2).ceil()
@@ -194,9 +194,12 @@ fn best_by_chance(plant: Plant, start: Balance) -> F64 {
 test "where a rule holds the search back, no direction leads to a better design" {
   set_time_limit(120s)
   var held_back = 0
-  first = 500 * each(0..4)
-  for seed in first..first + 500 {
-    plant = hemmed_in(u64(seed))
+  first = 600 * each(0..4)
+  has_losses = each(false, true)
+  for seed in first..first + 600 {
+    plant = hemmed_in(
+      if has_losses { trains.draw_with_losses(u64(seed), 4) } else { trains.draw(u64(seed), 4) }
+    )
     best = best_of(plant) catch Rejection(_) { continue }
     if restraints(plant, tables, best).is_empty() { continue }
     expect best_by_chance(plant, best) - best.efficiency < 0.0002
@@ -204,4 +207,63 @@ test "where a rule holds the search back, no direction leads to a better design"
   }
 
   expect held_back >= 50
+}
+
+// The search should end against this rule, with nothing left for random steps to gain.
+fn expect_best_against(rule: Str, station: Station) {
+  plant = station.plant()
+  best = best_of(plant)
+  expect restraints(plant, tables, best).any(held => held.reason.message().contains(rule))
+  expect best_by_chance(plant, best) - best.efficiency < 0.00002
+}
+
+// With amounts lost in their bleed lines, t2 and t3 keep their heaters level only by unequal steps.
+test "the search follows the edge where a loss would make a drain run uphill" {
+  expect_best_against("h2.drain -> h3.drains can't drain", Station {
+    pressure: 4400.0,
+    temperature: none,
+    stages: [
+      Cylinder {
+        exhaust: 1638.0,
+        efficiency: 86.0,
+        reheat: 571.0,
+        reheat_loss: :kilopascals(108.0),
+      },
+      Cylinder { exhaust: 533.0, efficiency: 97.0 },
+      Cylinder { exhaust: 11.0, efficiency: 81.0 },
+    ],
+    bleeds: [
+      Extraction { ..cascading(1, 1, 690.0, 2.0), heater: :pumped_forward },
+      Extraction { ..cascading(2, 1, none, 6.0), dca: 17.0, tap_loss: :kilopascals(128.0) },
+      Extraction { ..cascading(3, 2, 92.0, 12.0), dca: 7.0, tap_loss: :kilopascals(29.0) },
+    ],
+  })
+}
+
+// The same goes for an exhaust and the tap that's just past the next stage's valves.
+test "the search follows the edge where a tap is at its stage's throttled inlet" {
+  expect_best_against("s1 inlet after losses", Station {
+    pressure: 16_800.0,
+    temperature: 574.0,
+    stages: [
+      Cylinder { exhaust: 3556.0, efficiency: 93.0, reheat: 574.0 },
+      Cylinder { exhaust: 89.0, efficiency: 99.0, reheat: 584.0, valve_loss: :kilopascals(2112.0) },
+      Cylinder { exhaust: 7.0, efficiency: 98.0 },
+    ],
+    bleeds: [
+      Extraction {
+        ..cascading(0, 0, none, 12.0),
+        heater: :drains_to_condenser,
+        tap_loss: :percent(58.0),
+      },
+      Extraction {
+        ..cascading(1, 1, 202.0, 9.0),
+        heater: :pumped_forward,
+        dca: 9.0,
+        tap_loss: :percent(56.0),
+      },
+      Extraction { ..cascading(2, 1, none, 11.0), dca: 0.0 },
+      cascading(3, 2, 15.0, 2.0),
+    ],
+  })
 }

@@ -19,6 +19,8 @@ pub data Link {
 // Steam's pressure is worked out along its flow, and feedwater's back from where it has to arrive.
 pub type Crossing = with_flow(Loss) | against_flow(Loss)
 
+pub fn Link.is_past_loss(self) -> Bool { not @crossings.is_empty() }
+
 // `pressures` has one for each of the plant's levels.
 pub fn Link.pressure(self, pressures: [F64]) -> F64 {
   claim if @crossings.is_empty() { identical(result, pressures[@level]) }
@@ -45,6 +47,14 @@ pub data Unit {
   side_inlets: List<Size>,
   side_outlets: List<Size>,
 }
+
+// The link that has the pressure inside a heater, a mixer or the condenser.
+pub fn Unit.shell(self) -> Size {
+  if @kind is :closed_heater(_) { @side_outlets[0] } else { @outlet }
+}
+
+// The link by which steam first leaves a stage.
+pub fn Unit.first_outlet(self) -> Size { @side_outlets.first() else @outlet }
 
 // What a rejection calls the steam that a stage expands, which has no connection of its own.
 pub fn Unit.throttled_inlet(self) -> Text { "{@name} inlet after losses" }
