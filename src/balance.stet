@@ -2,6 +2,7 @@
 import ./design { Design }
 import ./loss { Loss }
 import ./plant { Plant, Unit }
+import ./pressure_rules
 import ./rejection { Place, Rejection }
 import ./solver { Streams }
 import ./steam { State, Tables }
@@ -136,6 +137,8 @@ fn check_flow(plant: Plant, link: Size, flow: F64) {
 }
 
 fn check_drains(plant: Plant, streams: Streams, unit: Unit) {
+  claim if succeeds { pressure_rules.drains_downhill(streams.states, unit) }
+
   to = streams.states[unit.shell()].pressure
   for link in unit.side_inlets {
     from = streams.states[link].pressure
@@ -234,11 +237,13 @@ spec fn Balance.has_exhausts(self, plant: Plant, is_acceptable: fn(State) -> Boo
 }
 
 // The spec's rules for a design: pressures fall strictly along the turbine, no bleed or other flow
-// is negative, and no stage's exhaust is wetter than the user's limit.
+// is negative, no stage's exhaust is wetter than the user's limit, and pressure is lost as written.
 pub spec fn Balance.obeys_rules(self, plant: Plant) -> Bool {
   is_falling(@pressures)
     and @streams.are_at_levels(plant, @pressures)
     and falls_along_turbine(plant, @streams.states)
+    and pressure_rules.loses_as_written(plant, @streams.states)
+    and pressure_rules.rises_only_in_pumps(plant, @streams.states)
     and @agrees_on_taps(plant)
     and @streams.flows.size == plant.links.size
     and (every flow in @streams.flows { flow >= 0.0 })
@@ -269,6 +274,10 @@ pub fn solve(plant: Plant, tables: Tables, pressures: [F64]) -> Balance {
   check_falling(plant, pressures)
   check_losses(plant, pressures)
   streams = solver.solve(plant, tables, pressures)
+  if not pressure_rules.are_kept(plant, streams.states) {
+    panic("pressure is lost as it's written")
+  }
+
   check_flows(plant, streams.flows)
   for unit in plant.units {
     check_wetness(plant, streams, unit)

@@ -117,6 +117,13 @@ pub spec fn Design.allows(self, name: Str, pressure: F64) -> Bool {
   @frees(name) or @gives(name, pressure)
 }
 
+// Whether this is the loss that the student wrote for this part.
+pub spec fn Design.gives_loss(self, name: Str, lost: Loss) -> Bool {
+  opaque
+
+  any part in @parts { part.name == name and identical(part.loss, lost) }
+}
+
 pub spec fn Design.has_unique_names(self) -> Bool {
   every at, part in @parts {
     every earlier in 0..at { @parts[earlier].name != part.name }

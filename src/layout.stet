@@ -57,6 +57,8 @@ pub fn Layout.position(self, name: Str) -> Size? { @around.find_where(part => pa
 
 // The pump that a closed heater drains into, if it has one.
 pub fn Layout.drain_pump(self, heater: Part) -> Part? {
+  claim if result is some(pump) { @wired.design.has_part(pump) }
+
   if not heater.kind.has_outlet(:drain) { return none }
   target = @wired.part(@wired.pipe_from(heater.name, :drain).to)
   if target.kind is :pump(_) { target } else { none }

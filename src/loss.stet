@@ -6,17 +6,22 @@ pub type Loss = zero | share(F64) | amount(F64)
 // Arithmetic can leave an exact half just short, by far less than this much of the sixth digit.
 const slack = 1e-7
 
-// Rounds to six significant digits, with a half going up as it would by hand.
+// A pressure's first six digits and their power of ten, with a half going up as it would by hand.
+fn six_digits(pressure: F64) -> (Int, Int)? {
+  exponent = (try pressure.log10().floor().to_int(-300, 300)) - 5
+  (try (pressure / F64.from_decimal(1, exponent) + slack).round().to_int(), exponent)
+}
+
+// One that isn't above zero, or is far beyond any table, is left as it is to be rejected.
 fn rounded(pressure: F64) -> F64 {
-  exponent = pressure.log10().floor().to_int(-300, 300) else return pressure
-  digits = (pressure / F64.from_decimal(1, exponent - 5) + slack).round().to_int()
-    else panic("it has six digits")
-  F64.from_decimal(digits, exponent - 5)
+  (digits, exponent) = six_digits(pressure) else return pressure
+  F64.from_decimal(digits, exponent)
 }
 
 // The pressure that comes out, which is zero or less if the loss takes it all.
 pub fn Loss.after(self, inlet: F64) -> F64 {
-  claim not (result > inlet)
+  claim never panics  // Other modules' claims call this, and need it to return.
+  claim result < inlet or identical(result, inlet)
   claim if self is :zero { identical(result, inlet) }
 
   outlet = match self {
@@ -26,12 +31,13 @@ pub fn Loss.after(self, inlet: F64) -> F64 {
   }
 
   // If the inlet has more than six digits, rounding could turn a tiny loss into a rise.
-  if outlet > inlet { inlet } else { outlet }
+  if outlet < inlet { outlet } else { inlet }
 }
 
 // The pressure that has to go in for this one to come out.
 pub fn Loss.before(self, outlet: F64) -> F64 {
-  claim not (result < outlet)
+  claim never panics
+  claim result > outlet or identical(result, outlet)
   claim if self is :zero { identical(result, outlet) }
 
   inlet = match self {
@@ -40,5 +46,5 @@ pub fn Loss.before(self, outlet: F64) -> F64 {
     :amount(amount) => rounded(outlet + amount)
   }
 
-  if inlet < outlet { outlet } else { inlet }
+  if inlet > outlet { inlet } else { outlet }
 }

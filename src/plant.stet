@@ -23,6 +23,7 @@ pub fn Link.is_past_loss(self) -> Bool { not @crossings.is_empty() }
 
 // `pressures` has one for each of the plant's levels.
 pub fn Link.pressure(self, pressures: [F64]) -> F64 {
+  claim @level < pressures.size
   claim if @crossings.is_empty() { identical(result, pressures[@level]) }
 
   var pressure = pressures[@level]
@@ -83,6 +84,8 @@ pub type Plant {
     )
   }
   claim runs_down_turbine(@links, @units, @bleeds)
+  claim every unit in @units { @layout.wired.design.gives_loss(unit.name, unit.loss) }
+  claim every bleed in @bleeds { @layout.wired.design.gives_loss(bleed.tap, bleed.loss) }
   claim every part in @layout.wired.design.parts {
     if part.kind is :stage(_) {
       any unit in @units { unit.is_stage(@layout.wired.design, part.name) }
@@ -109,9 +112,12 @@ spec fn is_level_of(
   }
 }
 
-// Whether the link `later` is further down the turbine than `earlier`.
+// Whether the link `later` is on the turbine itself, and further down it than `earlier`.
 fn is_past(links: [Link], later: Size, earlier: Size) -> Bool {
-  later < links.size and earlier < links.size and links[later].level > links[earlier].level
+  later < links.size
+    and earlier < links.size
+    and links[later].level > links[earlier].level
+    and not links[later].is_past_loss()
 }
 
 // Whether the levels that the links were given run the way that the steam does: from each stage's
@@ -127,6 +133,7 @@ fn runs_down_turbine(links: [Link], units: [Unit], bleeds: [Bleed]) -> Bool {
 
   for at, bleed in bleeds {
     if links.get(bleed.link)?.level != bleed.level { return false }
+    if links[bleed.link].is_past_loss() { return false }
     if at > 0 and not is_past(links, bleed.link, bleeds[at - 1].link) { return false }
   }
 
@@ -201,6 +208,7 @@ fn level_of(wired: Wiring, pressures: [Level], pipe: Pipe) -> (Size, List<Crossi
 
 fn unit_of(wired: Wiring, pressures: [Level], part: Part) -> Unit {
   claim if part.kind is :stage(_) { result.is_stage(wired.design, part.name) }
+  claim if wired.design.has_part(part) { wired.design.gives_loss(result.name, result.loss) }
 
   var side_inlets = List<Size>(), side_outlets = List<Size>()
   if part.kind.is_heater() { side_inlets.push(wired.entering(part.name, :steam)) }
@@ -259,6 +267,7 @@ pub fn Plant.new(take described: Design) -> Plant {
 
   var units = List<Unit>()
   for at, part in layout.around {
+    invariant every unit in units { wired.design.gives_loss(unit.name, unit.loss) }
     invariant every done in layout.around[..at] {
       if done.kind is :stage(_) {
         any unit in units { unit.is_stage(wired.design, done.name) }
@@ -271,6 +280,8 @@ pub fn Plant.new(take described: Design) -> Plant {
 
   var bleeds = List<Bleed>()
   for level, pressure in pressures {
+    invariant every bleed in bleeds { wired.design.gives_loss(bleed.tap, bleed.loss) }
+
     tap = pressure.tap else continue
     link = wired.leaving(tap, :main)
     heater = units.find_where(unit => unit.side_inlets.has(link)) else panic("a tap feeds a heater")

@@ -21,6 +21,9 @@ const max_rounds = 200
 const settled = 1e-13
 
 fn place(link: Link, pressures: [F64]) -> Place {
+  claim link.level < pressures.size
+  claim if link.crossings.is_empty() { identical(result.pressure, pressures[link.level]) }
+
   Place { name: link.label, pressure: link.pressure(pressures) }
 }
 
