@@ -6,9 +6,11 @@ import ./sheet
 // Water and steam at their boiling point. The volume is in m3/kg.
 pub data Saturation { pressure: F64, liquid: Point, vapor: Point, liquid_volume: F64 }
 
-// Nearly every lookup searches the rows' pressures, so they're kept in a list of their own.
-pub type SaturationTable { rows: List<Saturation>, pressures: List<F64> }
+// Nearly every lookup searches the rows' pressures, and every pump their temperatures, so those are
+// kept in lists of their own.
+pub type SaturationTable { rows: List<Saturation>, pressures: List<F64>, temperatures: List<F64> }
   claim identical(@pressures, @rows.map(row => row.pressure))
+  claim identical(@temperatures, @rows.map(row => row.liquid.temperature))
 
 fn read_row(row: sheet.Row) -> Saturation {
   temperature = row.temperature()
@@ -48,7 +50,8 @@ pub fn read(text: Str) -> SaturationTable {
   }
 
   pressures = rows.map(row => row.pressure)
-  SaturationTable { rows, pressures }
+  temperatures = rows.map(row => row.liquid.temperature)
+  SaturationTable { rows, pressures, temperatures }
 }
 
 // Whether this pressure is from that of the table's first row to that of its last.
@@ -77,9 +80,8 @@ pub fn SaturationTable.liquid_volume(self, temperature: F64) -> F64? {
     == (@rows.size > 0
       and @rows[0].liquid.temperature <= temperature <= @rows[@rows.size - 1].liquid.temperature)
 
-  temperatures = @rows.map(row => row.liquid.temperature)
-  (low, high) = try curve.bracket(temperatures, temperature)
-  share = curve.share_of(temperatures[low], temperatures[high], temperature)
+  (low, high) = try curve.bracket(@temperatures, temperature)
+  share = curve.share_of(@temperatures[low], @temperatures[high], temperature)
   curve.blend(@rows[low].liquid_volume, @rows[high].liquid_volume, share)
 }
 
