@@ -1,6 +1,7 @@
 #!/bin/sh
 # Runs a plant with more heaters than any power station has, from a poor first guess. Every third
-# heater is open, and the others drain back. Set HEATERS to try another number.
+# heater is open, and the others drain back. It's run again with a loss on every part that can
+# have one. Set HEATERS to try another number.
 set -eu
 examples=$(dirname "$0")/../examples
 heaters=${HEATERS:-12}
@@ -24,13 +25,21 @@ awk -v heaters="$heaters" 'BEGIN {
   print "boiler -> turbine -> h0 -> pump -> " feed_line "boiler"
 }' > large.plant
 
-"$PROGRAM" large.plant "$examples/saturated.csv" "$examples/superheated.csv" > out
+sed -E 's/^(boiler boiler|stage|tap|closed-heater) .*/& loss=2%/' large.plant > lossy.plant
 
-# The optimized pressures fall strictly, and no bleed is negative.
-awk -v heaters="$heaters" '/^  t[0-9]+ +h/ {
-  if ((taps++ && $5 >= last) || $6 < 0) exit 1
-  last = $5
-} END { if (taps != heaters) exit 1 }' out
+for plant in large lossy; do
+  "$PROGRAM" $plant.plant "$examples/saturated.csv" "$examples/superheated.csv" > out
 
-# There is a row for each number of heaters, and each heater gains something.
-awk -v heaters="$heaters" '/^ +[0-9]+ +h/ && $4 > 0 { rows++ } END { exit rows != heaters }' out
+  # The optimized pressures fall strictly, and no bleed is negative.
+  awk -v heaters="$heaters" '/^  t[0-9]+ +h/ {
+    if ((taps++ && $5 >= last) || $6 < 0) exit 1
+    last = $5
+  } END { if (taps != heaters) exit 1 }' out
+
+  # There is a row for each number of heaters, and each heater gains something.
+  awk -v heaters="$heaters" '/^ +[0-9]+ +h/ && $4 > 0 { rows++ } END { exit rows != heaters }' out
+done
+
+# Each loss has a row, with a lower pressure coming out and a figure of points lost.
+sed -n '/^Pressure losses/,/^$/p' out | awk -v losses="$(grep -c loss= lossy.plant)" '
+  NF == 4 && $3 < $2 && $4 ~ /^[0-9]+[.][0-9][0-9][0-9]$/ { rows++ } END { exit rows != losses }'

@@ -9,8 +9,10 @@ bleed() { "$PROGRAM" "$@" "$examples/saturated.csv" "$examples/superheated.csv";
 bleed --as-described "$examples/reheat.plant" > out
 diff "$here/reports/as-described.txt" out
 
-bleed "$examples/station.plant" > out
-diff "$here/reports/station.txt" out
+for plant in station station-with-losses; do
+  bleed "$examples/$plant.plant" > out
+  diff "$here/reports/$plant.txt" out
+done
 
 sed 's/wetness=12%/wetness=5%/' "$examples/reheat.plant" > wet.plant
 code=0
