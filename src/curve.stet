@@ -69,6 +69,7 @@ pub fn Point.toward(self, other: Point, share: F64) -> Point {
 // How far `value` is along the way from `from` to `to`, where 0 is the start and 1 is the end.
 pub fn share_of(from: F64, to: F64, value: F64) -> F64 {
   claim if is_moderate(from) and is_moderate(to) and from <= value <= to { 0.0 <= result <= 1.0 }
+  claim if value == from { not (result > 0.0) }
 
   if from == to { 0.0 } else { (value - from) / (to - from) }
 }

@@ -79,6 +79,11 @@ pub fn Tables.state(self, pressure: F64, property: Property, value: F64) -> Stat
     )
   }
 
+  // There's no vapor in a mixture that's no further along than boiling water.
+  claim if result is some(found) and found.phase is :saturated(quality) and quality > 0.0 {
+    @saturation.at(pressure) is some(ends) and value > ends.liquid.get(property)
+  }
+
   // No temperature is beyond the rows.
   claim if result is some(found) and property is :temperature {
     match found.phase {
