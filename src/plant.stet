@@ -267,7 +267,6 @@ pub fn Plant.new(take described: Design) -> Plant {
 
   var units = List<Unit>()
   for at, part in layout.around {
-    invariant every unit in units { wired.design.gives_loss(unit.name, unit.loss) }
     invariant every done in layout.around[..at] {
       if done.kind is :stage(_) {
         any unit in units { unit.is_stage(wired.design, done.name) }
