@@ -1,14 +1,12 @@
 # Notes
 
 ## Open questions about the spec
-- **What if rounding to six digits would make a loss raise the pressure?** That takes a written
-  pressure with more digits, and a tiny loss: 2000.006 kPa less 0.0001 would round to 2000.01. Rule 9
-  wins, and the pressure is the same on both sides.
-- **Must the steam at the end of a bleed line be in the superheated table?** Taken not to be. As
-  after a drain's trap, only its enthalpy is used, so only the heater's saturation is looked up. A
-  stage's throttled steam does have to be in the tables, since its entropy is needed.
-- **Does a reheater with a loss "heat" steam that leaves it no hotter, but with more enthalpy?**
-  Taken not to. As before, its temperature has to be above that of the steam that arrives.
+- **What if the design that `--digits` gives is rejected, or is worse than the described one?** Two
+  taps can round to one pressure, and a pressure at the wetness limit can round past it. If the
+  described pressures are already near the peak, round ones can be less efficient. The rules below
+  win: no pressure is rounded, the report is of the unrounded design, and a note under the table of
+  bleeds says why. It exits with 0, and still has the line "before rounding". No other round
+  pressures are tried, such as rounding the other way or to more digits.
 
 ## Rules that must always hold
 1. Every outlet connects to exactly one inlet.
@@ -27,9 +25,11 @@
 11. Each row of the table of worth, and each figure of points lost, comes from a design that obeys
     rules 1 to 5 and 7 to 10.
 12. A plant with no loss above zero gets no section on losses, and isn't slowed by them.
+13. If I write the optimized pressures that I'm shown into my plant file, rounded or not,
+    `--as-described` gives the same states and the same efficiency.
 
 ## Other rules that a user would notice
-These ten readings of the spec are settled, since the owner has accepted them:
+These thirteen readings of the spec are settled, since the owner has accepted them:
 - The "additional" heaters are the ones that the student describes, added one at a time to a plant
   with none. No heater is invented beyond those.
 - A rejected design isn't repaired. If the design as described is rejected, the command says why and
@@ -47,6 +47,11 @@ These ten readings of the spec are settled, since the owner has accepted them:
   back, and an exhaust tap ties its heater to the reheat pressure. So a heater's worth can be
   negative, and an earlier row can beat the optimized design.
 - A closed heater that cools its feedwater is only rejected if its bleed is negative.
+- If rounding to six digits would make a loss raise the pressure, it's the same on both sides. That
+  takes a written pressure with more digits, and a tiny loss, such as 2000.006 kPa less 0.0001.
+- The steam at the end of a bleed line needn't be in the superheated table, since only its heater's
+  saturation is looked up. A stage's throttled steam does have to be in the tables.
+- A reheater's temperature has to be above that of the steam that arrives, even if it has a loss.
 
 The rest:
 - There's one loop, with one boiler and one condenser. Nothing runs in parallel, and a tap feeds one
@@ -63,9 +68,14 @@ The rest:
   boil, a pump would lower the pressure, a drain would run to a higher one, or no electricity is left.
   Feedwater that turns to steam counts as boiling, even above the critical pressure.
 - A rejection's percentages have two decimal places, or more if it takes more to show the fault.
-- A pressure that the optimizer moves has four significant digits, and gives the same result if it's
-  put back in the plant file. One that's within 0.2% of a rejection is reported, with the reason.
-- A plant with no heaters gets the `--as-described` report, so its losses have no points lost.
+- A pressure that the search moves has four significant digits. `--digits` then rounds every free
+  pressure once, from its decimal digits, even one that the search left as it was written.
+- A free pressure that's shown within 0.2% of a rejection is reported, with the reason. So rounding
+  a pressure away from a limit takes its note away.
+- Points lost and the table of worth go by the unrounded design, so with `--digits` the last row of
+  worth has the efficiency before rounding.
+- A plant with no heaters gets the `--as-described` report, even with `--digits`, so its losses have
+  no points lost.
 - The table of worth adds whichever heater gains the most next, so a row isn't always the best set
   of that size. A row for which no acceptable design is found says "rejected", with no reason.
 - In that table, a missing heater's tap, drain pump and mixer go with it, and drains run on to the
