@@ -27,7 +27,7 @@ pub type Rejection =
 fn Place.text(self) -> Text { "{@name} at {units.kilopascals(@pressure)} kPa" }
 
 // A share as a percentage, with as many places as it takes to tell it from `other`.
-fn percent(share: F64, other: F64) -> Text {
+pub fn percent(share: F64, other: F64) -> Text {
   var places: u8 = 2
   while places < max_places
       and units.percent(share, places).to_float() == units.percent(other, places).to_float() {

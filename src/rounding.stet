@@ -1,0 +1,53 @@
+// Rounds the optimized pressures to ones that somebody would specify.
+import ./balance { Balance }
+import ./plant { Plant }
+import ./rejection { Rejection }
+import ./steam { Tables }
+
+pub type Digits = Int where 1 <= it <= 3, "should be 1, 2 or 3"
+
+// Why the design at the round pressures can't be shown as the optimized one.
+pub type Obstacle = rejected(Rejection) | worse(efficiency: F64, described: F64)
+
+pub fn Obstacle.message(self) -> Text {
+  match self {
+    :rejected(reason) => reason.message()
+    :worse(efficiency, described) => {
+      (found, before) =
+        (rejection.percent(efficiency, described), rejection.percent(described, efficiency))
+      "the efficiency would be {found}, and as described it's {before}"
+    }
+  }
+}
+
+// This goes by the digits that are printed, so that 8.35 is a half although its F64 is just short.
+fn significant(pressure: F64, digits: Digits) -> F64 {
+  (whole, exponent) = pressure.decimal_digits() else panic("a solved pressure is finite")
+  var dropped = 0, unit = 1
+  while whole / unit >= 10.pow(digits) {
+    dropped += 1
+    unit *= 10
+  }
+
+  F64.from_decimal((whole + unit / 2) / unit, exponent + dropped)
+}
+
+// The design with each of the free pressures in `best` rounded. Like the search's own result, it
+// has to be acceptable, and no worse than the described one.
+pub fn round(
+  plant: Plant,
+  tables: Tables,
+  described: Balance,
+  best: Balance,
+  digits: Digits,
+) -> Balance {
+  var pressures = copy best.pressures
+  for level in plant.free_levels() { pressures[level] = significant(pressures[level], digits) }
+
+  solved = balance.solve(plant, tables, pressures) catch reason { fail Obstacle.rejected(reason) }
+  if solved.efficiency < described.efficiency {
+    fail Obstacle.worse(solved.efficiency, described.efficiency)
+  }
+
+  solved
+}
