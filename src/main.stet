@@ -1,4 +1,4 @@
-// bleed [--as-described] PLANT SATURATED SUPERHEATED
+// bleed [--as-described | --digits N] PLANT SATURATED SUPERHEATED
 //
 // Reads the three files, solves the plant and prints the report. Only this module uses files.
 import cli
@@ -11,6 +11,7 @@ import ./plant { Plant }
 import ./plant_file
 import ./rejection { Rejection }
 import ./report
+import ./rounding { Digits }
 import ./saturation
 import ./steam { Tables }
 import ./superheated
@@ -22,10 +23,11 @@ data Options {
   saturated: cli.File,    // CSV with the columns p_kPa, T_C, vf, hf, hg, sf and sg
   superheated: cli.File,  // CSV with the columns p_kPa, T_C, h and s
   as_described: Bool,     // only solve the plant at the pressures in its file
-}
+  digits: Digits?,        // round the optimized pressures, in kPa, to 1, 2 or 3 significant digits
+} where not as_described or digits is none, "--digits can't be used with --as-described"
 
 Options is cli.Cli {
-  plant as "PLANT", saturated as "SATURATED", superheated as "SUPERHEATED"
+  plant as "PLANT", saturated as "SATURATED", superheated as "SUPERHEATED", digits as "--digits N"
 }
 
 // A file that can't be read or has a mistake in it.
@@ -51,17 +53,35 @@ fn described_report(plant: Plant, described: Balance) -> List<Text?> {
   ]
 }
 
-fn optimized_report(plant: Plant, tables: Tables, described: Balance) -> List<Text?> {
+fn optimized_report(
+  plant: Plant,
+  tables: Tables,
+  described: Balance,
+  digits: Digits?,
+) -> List<Text?> {
   proved require described.obeys_rules(plant)
   proved require plant.is_as_described(described.pressures)
 
   best = optimizer.optimize(plant, tables, described, plant.free_levels())
+  var shown = copy best, not_rounded = "", before_rounding = ""
+  if digits is some(count) {
+    before_rounding = report.efficiency("before rounding", best)
+    shown = rounding.round(plant, tables, described, best, count) catch obstacle {
+      not_rounded = report.obstacle_line(count, obstacle)
+      best
+    }
+  }
+
+  // Points lost and the table of worth compare unrounded designs, so they go by `best`.
   [
-    report.pressures(plant, described, best, optimizer.restraints(plant, tables, best)),
-    report.states("optimized", plant, best),
-    report.losses(plant, best, worth.without_each_loss(plant, tables, best)),
-    report.energy(best),
-    report.efficiency("as described", described) + report.efficiency("optimized", best),
+    report.pressures(plant, described, shown, optimizer.restraints(plant, tables, shown))
+      + not_rounded,
+    report.states("optimized", plant, shown),
+    report.losses(plant, shown, (best.efficiency, worth.without_each_loss(plant, tables, best))),
+    report.energy(shown),
+    report.efficiency("as described", described)
+      + report.efficiency("optimized", shown)
+      + before_rounding,
     report.heater_worth(plant, worth.study(plant, tables, best)),
   ]
 }
@@ -76,7 +96,7 @@ fn run(options: Options) -> Text {
   sections = if options.as_described or plant.bleeds.is_empty() {
     described_report(plant, described)
   } else {
-    optimized_report(plant, tables, described)
+    optimized_report(plant, tables, described, options.digits)
   }
 
   sections.filter_map(section => section).join("\n")

@@ -7,6 +7,7 @@ import ./trains
 const textbook = samples.text("reheat.plant")
 const reports = embed "../test/reports/"
 const loss_cases = embed "../test/losses/"
+const digit_cases = embed "../test/digits/"
 
 fn report_named(name: Str) -> Text {
   (_, bytes) = reports.first_where(((file, _)) => file == name) else panic("no such report")
@@ -135,5 +136,77 @@ test "a loss of 100% is a mistake in the file" with scenarios {
 test "losses of zero leave the optimized report as it was" with scenarios {
   with_plant(loss_case("zero.plant"), () => {
     expect run_command("plant sat sup") == CommandResult { stdout: report_named("reheat.txt") }
+  })
+}
+
+test "the owner's plants have the owner's reports with round pressures" with scenarios {
+  (digits, name) = each(
+    (2, "reheat"),
+    (1, "losses"),
+    (2, "exhaust-tap"),
+    (3, "one-heater"),
+    (1, "all-fixed"),
+    (2, "no-heaters"),
+  )
+  (_, expected) =
+    digit_cases.first_where(((file, _)) => file == "{name}.txt") else panic("no such case")
+  scenarios.run(main, autostart: false, files: digit_cases, () => {
+    expect run_command("--digits {digits} {name}.plant saturated.csv superheated.csv")
+      == CommandResult { stdout: expected.utf8_lossy() }
+  })
+}
+
+test "any other number of digits, or any with --as-described, is a mistake" with scenarios {
+  options = each("4", "0", "-1", "2.5", "two", "2 --as-described")
+  scenarios.run(main, autostart: false, files: digit_cases, () => {
+    refused = run_command("--digits {options} reheat.plant saturated.csv superheated.csv")
+    expect refused.exit_code == 2 and refused.stdout == ""
+    expect refused.stderr.lines()[0].contains("digits")
+  })
+}
+
+// The report without the option, with the line that it adds and a note on why nothing was rounded.
+fn with_obstacle(report: Str, note: Str) -> Text {
+  (bleeds, some(rest)) = report.cut_text("\n\n") else panic("it has several sections")
+  "{bleeds}\n  the pressures can't be rounded to {note}\n\n{with_line_before_rounding(rest, report)}"
+}
+
+// Adds the line that has the optimized figures of the report without the option.
+fn with_line_before_rounding(report: Str, unrounded: Str) -> Text {
+  line = unrounded.lines().first_where(line => line.starts_with("Overall efficiency, optimized"))
+    else panic("it's printed")
+  report.replace("\n\nWhat each", "\n{line.replace("optimized", "before rounding")}\n\nWhat each")
+}
+
+test "round pressures that would break a rule give way to the unrounded ones, with a note"
+    with scenarios {
+  (text, digits, note) = each(
+    (
+      samples.text("pumped-drain.plant").replace("=4MPa", "=2MPa").replace("12%", "8%"),
+      2,
+      "2 digits: the exhaust of lp would be 8.07% wet, and the limit is 8.00%",
+    ),
+    (
+      textbook.replace("=0.7MPa", "=1MPa"),
+      1,
+      "1 digit: pressures must fall strictly along the turbine, but hp exhaust at 1000 kPa follows hp-tap at 1000 kPa",
+    ),
+    (
+      textbook.replace("=2MPa", "=1230kPa").replace("=0.3MPa", "=178.1kPa"),
+      2,
+      "2 digits: the efficiency would be 43.1585%, and as described it's 43.1591%",
+    ),
+  )
+  with_plant(text, () => {
+    expect run_command("--digits {digits} plant sat sup")
+      == CommandResult { stdout: with_obstacle(run_command("plant sat sup").stdout, note) }
+  })
+}
+
+test "a note under the table of bleeds is about the rounded pressure" with scenarios {
+  (digits, is_at_limit) = each((2, false), (3, true))
+  with_plant(samples.text("station.plant"), () => {
+    rounded = run_command("--digits {digits} plant sat sup").stdout
+    expect rounded.contains("t7 can't go higher") == is_at_limit
   })
 }

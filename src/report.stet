@@ -4,6 +4,7 @@ import ./balance { Balance }
 import ./design { Part }
 import ./optimizer { Restraint }
 import ./plant { Plant }
+import ./rounding { Digits, Obstacle }
 import ./steam { Phase }
 import ./units
 import ./worth { Cycle, Study }
@@ -27,6 +28,10 @@ fn restraint_line(plant: Plant, restraint: Restraint) -> Text {
   tap = plant.levels[restraint.level].tap else panic("only a tap makes a level free")
   direction = if restraint.is_upward { "higher" } else { "lower" }
   "  {tap} can't go {direction}: {restraint.reason.message()}\n"
+}
+
+pub fn obstacle_line(digits: Digits, obstacle: Obstacle) -> Text {
+  "  the pressures can't be rounded to {digits.with_noun("digit", "digits")}: {obstacle.message()}\n"
 }
 
 pub fn pressures(plant: Plant, described: Balance, best: Balance, restraints: [Restraint]) -> Text {
@@ -107,22 +112,20 @@ fn points_lost(with_loss: F64, without_loss: F64?) -> Text {
   (100.0 * (efficiency - with_loss)).round_to(3).to_fixed(3)
 }
 
-// Returns none for a plant with no losses. Only the optimized report has `without_each`, which is
-// the design without each loss in turn.
-pub fn losses(plant: Plant, solved: Balance, without_each: List<Cycle?>?) -> Text? {
+// Returns none for a plant with no losses. Only the optimized report has a `comparison`, which is
+// the unrounded efficiency with all the losses, and the design without each in turn.
+pub fn losses(plant: Plant, solved: Balance, comparison: (F64, List<Cycle?>)?) -> Text? {
   proved require solved.obeys_rules(plant)
-  proved require if without_each is some(cycles) {
+  proved require if comparison is some((_, cycles)) {
     every cycle in cycles { worth.is_fair(cycle, plant.design()) }
   }
 
   var heading: List<Text> = ["part", "in kPa", "out kPa"]
   var rows = plant.design().parts_with_losses().map(part => loss_row(plant, solved, part))
   if rows.is_empty() { return none }
-  if without_each is some(cycles) {
+  if comparison is some((with_all, cycles)) {
     heading.push("points lost")
-    for at, cycle in cycles {
-      rows[at].push(points_lost(solved.efficiency, cycle?.best.efficiency))
-    }
+    for at, cycle in cycles { rows[at].push(points_lost(with_all, cycle?.best.efficiency)) }
   }
 
   section("Pressure losses", [heading] + rows, [:left, :right, :right, :right])
