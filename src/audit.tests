@@ -160,6 +160,30 @@ pub fn optimized_station(described: Station, report: Str) -> Station {
   described.with_free_pressures(name => leaving(connections, name).pressure)
 }
 
+// As it's done by hand: keep the first digits, and add one if the next is 5 or more.
+fn round_by_hand(pressure: F64, digits: Int) -> F64 {
+  written = pressure.to_fixed(6).replace(".", "")
+  end = written.skip(0, "0") + digits
+  kept = number(written[..end]) + if written[end] >= '5' { 1.0 } else { 0.0 }
+  number("{kept}e{written.size - 6 - end}")
+}
+
+// The same, with those pressures rounded.
+pub fn rounded_station(described: Station, report: Str, digits: Int) -> Station {
+  connections = connections_in(report)
+  described.with_free_pressures(name => round_by_hand(leaving(connections, name).pressure, digits))
+}
+
+// Checks what a report with `--digits` shares with the one without it.
+pub fn check_unrounded_figures(report: Str, unrounded: Str) {
+  expect efficiency_in(report, "before rounding") == efficiency_in(unrounded, "optimized")
+  expect rows_of(report, "What each") == rows_of(unrounded, "What each")
+  if unrounded.contains("Pressure losses") {
+    expect rows_of(report, "Pressure losses").map(row => copy row[3])
+      == rows_of(unrounded, "Pressure losses").map(row => copy row[3])
+  }
+}
+
 // Checks the table of states, and the efficiency that has this title.
 pub fn check_design(station: Station, report: Str, title: Str) {
   connections = connections_in(report)
@@ -187,7 +211,8 @@ pub fn check_comparison(report: Str, before: Str, after: Str) {
   expect optimized >= efficiency_in(report, "as described")
   expect efficiency_in(report, "as described") == efficiency_in(before, "as described")
   worth = rows_of(report, "What each")
-  expect number(worth[worth.size - 1][2]) / 100.0 == optimized
+  unrounded = if report.contains("before rounding") { "before rounding" } else { "optimized" }
+  expect number(worth[worth.size - 1][2]) / 100.0 == efficiency_in(report, unrounded)
 
   for row in rows_of(report, "Bleed pressures").filter(row => row[1] != "can't") {
     for (column, states) in [(2, connections_in(before)), (4, connections_in(after))] {

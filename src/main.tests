@@ -1,8 +1,9 @@
 // These tests run the real main on a simulated machine.
 import server/scenarios { CommandResult, run_command, start_command, write_file }
 import ./audit
+import ./rounding { Obstacle }
 import ./samples
-import ./trains
+import ./trains { Station }
 
 const textbook = samples.text("reheat.plant")
 const reports = embed "../test/reports/"
@@ -165,17 +166,13 @@ test "any other number of digits, or any with --as-described, is a mistake" with
   })
 }
 
-// The report without the option, with the line that it adds and a note on why nothing was rounded.
+// The report without the option, with a note on why nothing was rounded and the line that it adds.
 fn with_obstacle(report: Str, note: Str) -> Text {
-  (bleeds, some(rest)) = report.cut_text("\n\n") else panic("it has several sections")
-  "{bleeds}\n  the pressures can't be rounded to {note}\n\n{with_line_before_rounding(rest, report)}"
-}
-
-// Adds the line that has the optimized figures of the report without the option.
-fn with_line_before_rounding(report: Str, unrounded: Str) -> Text {
-  line = unrounded.lines().first_where(line => line.starts_with("Overall efficiency, optimized"))
+  line = report.lines().first_where(line => line.starts_with("Overall efficiency, optimized"))
     else panic("it's printed")
-  report.replace("\n\nWhat each", "\n{line.replace("optimized", "before rounding")}\n\nWhat each")
+  report
+    .replace("\n\nState at", "\n  the pressures can't be rounded to {note}\n\nState at")
+    .replace(line, "{line}\n{line.replace("optimized", "before rounding")}")
 }
 
 test "round pressures that would break a rule give way to the unrounded ones, with a note"
@@ -208,5 +205,51 @@ test "a note under the table of bleeds is about the rounded pressure" with scena
   with_plant(samples.text("station.plant"), () => {
     rounded = run_command("--digits {digits} plant sat sup").stdout
     expect rounded.contains("t7 can't go higher") == is_at_limit
+  })
+}
+
+// Why this station can't be shown in place of the described one, if it can't.
+fn obstacle_to(station: Station, described: Station) -> Obstacle? {
+  (plant, original) = (station.plant(), described.plant())
+  before = balance.solve(original, samples.tables, original.described_pressures())
+  after = balance.solve(plant, samples.tables, plant.described_pressures()) catch reason {
+    return :rejected(reason)
+  }
+
+  if after.efficiency >= before.efficiency {
+    none
+  } else {
+    :worse(after.efficiency, before.efficiency)
+  }
+}
+
+test "any station's report with --digits is the one that rounding by hand gives" (
+  seed: u64,
+  digits: Digits,
+) with scenarios {
+  set_time_limit(120s)
+  station = trains.draw_either(seed, 3)
+  with_plant(station.text(), () => {
+    unrounded = run_command("plant sat sup")
+    rounded = run_command("--digits {digits} plant sat sup")
+    if unrounded.exit_code != 0 or station.bleeds.is_empty() {
+      expect rounded == unrounded
+      return
+    }
+
+    by_hand = audit.rounded_station(station, unrounded.stdout, digits)
+    if obstacle_to(by_hand, station) is some(obstacle) {
+      note = "{digits.with_noun("digit", "digits")}: {obstacle.message()}"
+      expect rounded == CommandResult { stdout: with_obstacle(unrounded.stdout, note) }
+      return
+    }
+
+    expect rounded.exit_code == 0 and not rounded.stdout.contains("can't be rounded")
+    audit.check_design(by_hand, rounded.stdout, "optimized")
+    audit.check_unrounded_figures(rounded.stdout, unrounded.stdout)
+    before = run_command("--as-described plant sat sup")
+    write_file("plant", by_hand.text())
+    after = run_command("--as-described plant sat sup")
+    audit.check_comparison(rounded.stdout, before.stdout, after.stdout)
   })
 }

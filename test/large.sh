@@ -1,7 +1,7 @@
 #!/bin/sh
 # Runs a plant with more heaters than any power station has, from a poor first guess. Every third
 # heater is open, and the others drain back. It's run again with a loss on every part that can
-# have one. Set HEATERS to try another number.
+# have one, and then with round pressures. Set HEATERS to try another number.
 set -eu
 examples=$(dirname "$0")/../examples
 heaters=${HEATERS:-12}
@@ -43,3 +43,20 @@ done
 # Each loss has a row, with a lower pressure coming out and a figure of points lost.
 sed -n '/^Pressure losses/,/^$/p' out | awk -v losses="$(grep -c loss= lossy.plant)" '
   NF == 4 && $3 < $2 && $4 ~ /^[0-9]+[.][0-9][0-9][0-9]$/ { rows++ } END { exit rows != losses }'
+
+with_digits() {
+  "$PROGRAM" --digits "$1" lossy.plant "$examples/saturated.csv" "$examples/superheated.csv" > rounded
+  test "$(sed -n '/^What each/,$p' rounded)" = "$(sed -n '/^What each/,$p' out)"
+}
+
+# With three digits, every tap is rounded.
+with_digits 3
+awk -v heaters="$heaters" '/^  t[0-9]+ +h/ && $5 == sprintf("%.3g", $5) + 0 { taps++ }
+  END { exit taps != heaters }' rounded
+
+# The top one of twelve is at the edge of the tables. Two digits would take it past that, so none is.
+if [ "$heaters" = 12 ]; then
+  with_digits 2
+  grep -q "rounded to 2 digits: outside the saturation table: h12 -> p12 at 16660 kPa" rounded
+  grep -v -e "be rounded" -e "before rounding" rounded | diff out -
+fi
