@@ -41,8 +41,24 @@ pub fn round(
   best: Balance,
   digits: Digits,
 ) -> Balance {
+  claim if succeeds {
+    result.obeys_rules(plant) and result.efficiency >= described.efficiency
+  }
+
+  claim if succeeds {
+    result.pressures.size == best.pressures.size and every at, pressure in best.pressures {
+      is_free = plant.levels.get(at) is some(level) and level.is_free
+      identical(
+        result.pressures[at],
+        if is_free { significant(pressure, digits) } else { pressure },
+      )
+    }
+  }
+
   var pressures = copy best.pressures
-  for level in plant.free_levels() { pressures[level] = significant(pressures[level], digits) }
+  for at, level in plant.levels {
+    if level.is_free { pressures[at] = significant(best.pressures[at], digits) }
+  }
 
   solved = balance.solve(plant, tables, pressures) catch reason { fail Obstacle.rejected(reason) }
   if solved.efficiency < described.efficiency {
