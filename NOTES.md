@@ -1,12 +1,7 @@
 # Notes
 
 ## Open questions about the spec
-- **What if the design that `--digits` gives is rejected, or is worse than the described one?** Two
-  taps can round to one pressure, and a pressure at the wetness limit can round past it. If the
-  described pressures are already near the peak, round ones can be less efficient. The rules below
-  win: no pressure is rounded, the report is of the unrounded design, and a note under the table of
-  bleeds says why. It exits with 0, and still has the line "before rounding". No other round
-  pressures are tried, such as rounding the other way or to more digits.
+None.
 
 ## Rules that must always hold
 1. Every outlet connects to exactly one inlet.
@@ -29,7 +24,7 @@
     `--as-described` gives the same states and the same efficiency.
 
 ## Other rules that a user would notice
-These thirteen readings of the spec are settled, since the owner has accepted them:
+These fourteen readings of the spec are settled, since the owner has accepted them:
 - The "additional" heaters are the ones that the student describes, added one at a time to a plant
   with none. No heater is invented beyond those.
 - A rejected design isn't repaired. If the design as described is rejected, the command says why and
@@ -52,6 +47,10 @@ These thirteen readings of the spec are settled, since the owner has accepted th
 - The steam at the end of a bleed line needn't be in the superheated table, since only its heater's
   saturation is looked up. A stage's throttled steam does have to be in the tables.
 - A reheater's temperature has to be above that of the steam that arrives, even if it has a loss.
+- If the design that `--digits` gives is rejected, or is worse than the described one, no pressure is
+  rounded. The report is of the unrounded design, and a note under the table of bleeds says why. It
+  exits with 0, and still has the line "before rounding". No other round pressures are tried, such as
+  rounding the other way or to more digits.
 
 The rest:
 - There's one loop, with one boiler and one condenser. Nothing runs in parallel, and a tap feeds one
