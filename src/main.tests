@@ -9,18 +9,22 @@ const textbook = samples.text("reheat.plant")
 const reports = embed "../test/reports/"
 const loss_cases = embed "../test/losses/"
 const digit_cases = embed "../test/digits/"
+const other_cases = embed "../test/cases/"
 
 fn report_named(name: Str) -> Text {
   (_, bytes) = reports.first_where(((file, _)) => file == name) else panic("no such report")
   bytes.utf8_lossy()
 }
 
-// Runs a test's commands on a machine that has this plant and the example tables.
-fn with_plant(text: Str, scene: fn()) {
-  boiling = samples.text("saturated.csv")
-  vapor = samples.text("superheated.csv")
+// Runs a test's commands on a machine that has this plant and these tables.
+fn with_files(text: Str, boiling: Str, vapor: Str, scene: fn()) {
   files: List<(Str, [u8])> = [("plant", text.bytes), ("sat", boiling.bytes), ("sup", vapor.bytes)]
   scenarios.run(main, autostart: false, files: files, scene)
+}
+
+// The same, with the example tables.
+fn with_plant(text: Str, scene: fn()) {
+  with_files(text, samples.text("saturated.csv"), samples.text("superheated.csv"), scene)
 }
 
 test "the textbook plant's whole report" with scenarios {
@@ -251,5 +255,32 @@ test "any station's report with --digits is the one that rounding by hand gives"
     write_file("plant", by_hand.text())
     after = run_command("--as-described plant sat sup")
     audit.check_comparison(rounded.stdout, before.stdout, after.stdout)
+  })
+}
+
+fn other_case(name: Str) -> Text {
+  (_, bytes) = other_cases.first_where(((file, _)) => file == name) else panic("no such case")
+  bytes.utf8_lossy()
+}
+
+test "a saturation table that runs on to the critical point doesn't dry the exhaust"
+    with scenarios {
+  boiling = samples.text("saturated.csv") + samples.near_critical_rows
+  text = other_case("near-critical.plant")
+  with_files(text, boiling, samples.text("superheated.csv"), () => {
+    expect run_command("plant sat sup") == CommandResult { stdout: other_case("near-critical.txt") }
+
+    write_file("plant", text.replace("19%", "18%"))
+    reason = "the exhaust of t would be 18.11% wet, and the limit is 18.00%"
+    expect run_command("plant sat sup")
+      == CommandResult { exit_code: 1, stderr: "bleed: design rejected: {reason}\n" }
+  })
+}
+
+test "steam between isobars that are far apart is as it's found by hand" with scenarios {
+  vapor = samples.isobars_where(pressure => not (10_000.0 < pressure < 16_500.0))
+  with_files(other_case("wide-gap.plant"), samples.text("saturated.csv"), vapor, () => {
+    expect run_command("--as-described plant sat sup")
+      == CommandResult { stdout: other_case("wide-gap.txt") }
   })
 }

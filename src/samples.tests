@@ -13,6 +13,22 @@ pub fn text(name: Str) -> Text {
   bytes.utf8_lossy()
 }
 
+// The superheated table, with only the isobars whose pressures pass this test.
+pub fn isobars_where(is_kept: fn(F64) -> Bool) -> Text {
+  rows = text("superheated.csv")
+  rows
+    .lines()
+    .filter(line => not (line.cut(',').0.to_float() is some(pressure) and not is_kept(pressure)))
+    .join("\n")
+}
+
+// A textbook's rows, which take the saturation table on to the critical point.
+pub const near_critical_rows = """
+  20000,365.75,0.002038,1826.6,2412.1,4.0146,4.9310
+  21000,369.83,0.002207,1888.0,2338.4,4.1071,4.8076
+  22000,373.71,0.002703,2011.1,2172.6,4.2942,4.5439
+  """
+
 fn read_tables() -> Tables {
   saturated = saturation.read(text("saturated.csv"))
   Tables {
