@@ -240,6 +240,60 @@ test "no enthalpy or entropy is found past the ends of a book's water or steam" 
   }
 }
 
+// The same book, with a saturation table whose dry steam is well off its true line.
+fn with_odd_dry_steam(take drawn: Book, seed: u64) -> Book {
+  var rng = random.new(seed), book = drawn
+  for edit row in book.boiling {
+    row.vapor.enthalpy -= 300.0 * rng.float()
+    row.vapor.entropy -= 0.5 * rng.float()
+  }
+
+  book
+}
+
+// A column's rows, without one that gives way to the saturation table.
+fn rows_above_boiling(book: Book, column: Column) -> List<Point> {
+  dry = boiling_at(book, column.pressure)?.vapor else return column.rows
+  column.rows.filter(row => row.temperature > dry.temperature + 1.0)
+}
+
+fn is_within(one: F64, value: F64, other: F64) -> Bool {
+  min(one, other) - 1e-6 <= value <= max(one, other) + 1e-6
+}
+
+// This goes by the two columns' own rows, and not by the model's curve.
+test "steam that both isobars have rows for lies between them, whatever the saturation table says" (
+  seed: u64,
+) {
+  book = if each(false, true) {
+    with_odd_dry_steam(books.draw(seed), seed)
+  } else {
+    books.draw(seed)
+  }
+
+  tables = tables_of(book) else return
+  for pressure in pressures_to_try(book, seed) {
+    lower = book.columns.last_where(column => column.pressure < pressure) else continue
+    upper = book.columns.first_where(column => column.pressure >= pressure) else continue
+    (low, high) = (rows_above_boiling(book, lower), rows_above_boiling(book, upper))
+    coldest = max(low[0].temperature, high[0].temperature)
+    for step in 0..50 {
+      temperature = coldest + 12.5 * F64(step)
+      one = within(low, temperature) else break
+      other = within(high, temperature) else break
+      by_hand = between(one, other, pressure_share(lower.pressure, upper.pressure, pressure))
+
+      // What's no hotter than dry steam isn't superheated.
+      if boiling_at(book, pressure) is some(row) and not is_hotter(by_hand, row.vapor) { continue }
+      found = tables.state(pressure, :temperature, temperature)?.point
+      expect found is some(point)
+        and is_within(one.enthalpy, point.enthalpy, other.enthalpy)
+        and is_within(one.entropy, point.entropy, other.entropy)
+      expect is_same(found, by_hand)
+    }
+  }
+}
+
 test "most generated books are accepted" {
   expect List.filled_by(50, seed => books.draw(u64(seed))).count(is_consistent) >= 40
 }
