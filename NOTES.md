@@ -22,6 +22,8 @@ None.
 12. A plant with no loss above zero gets no section on losses, and isn't slowed by them.
 13. If I write the optimized pressures that I'm shown into my plant file, rounded or not,
     `--as-described` gives the same states and the same efficiency.
+14. Each of two neighboring isobars has a first row above boiling. From the hotter of those upward,
+    steam's h and s lie between the two isobars', whatever the saturation table says.
 
 ## Other rules that a user would notice
 These fourteen readings of the spec are settled, since the owner has accepted them:
@@ -83,8 +85,10 @@ The rest:
   go too, and all other losses stay.
 - The search behind a figure of points lost starts from the optimized pressures, and looks for
   acceptable ones as the table of worth does. A cell that says "rejected" gives no reason.
-- A superheated row whose T_C is "sat", or within 1 K of boiling, gives way to the saturation table.
+- A superheated row whose T_C is "sat", or within 1 K of boiling, gives way to the saturation table,
+  so it isn't its isobar's first row above boiling.
 - Between two isobars, only the temperatures that both reach are inside the tables, though if both
   start at boiling, so does the steam between them.
-- Where isobars are so far apart that their blend has less enthalpy or entropy than dry steam, or
-  loses either as it's heated, that steam is outside the tables.
+- Where isobars are so far apart that their blend has less enthalpy or entropy than dry steam, that
+  steam is outside the tables. If the blend loses either as it's heated, so is all the steam that's
+  colder than the hotter of their first rows.

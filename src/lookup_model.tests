@@ -81,6 +81,20 @@ fn tilted(low: [Point], high: [Point], share: F64, dry: Point, hottest: F64) -> 
   })
 }
 
+// The two isobars' blends at the same temperature, from `coldest` to `hottest`.
+fn level(low: [Point], high: [Point], share: F64, coldest: F64, hottest: F64) -> List<Point> {
+  (temperatures_of(low) + temperatures_of(high))
+    .filter(temperature => coldest <= temperature <= hottest)
+    .sorted_by(temperature => temperature)
+    .map(
+      temperature => between(
+        at_temperature(low, temperature),
+        at_temperature(high, temperature),
+        share,
+      )
+    )
+}
+
 // From the coldest steam that the book has at this pressure to the hottest.
 fn steam_at(book: Book, pressure: F64) -> List<Point> {
   lower = book.columns.last_where(column => column.pressure <= pressure) else return []
@@ -94,28 +108,21 @@ fn steam_at(book: Book, pressure: F64) -> List<Point> {
   if boiling_at(book, lower.pressure) is not none
       and boiling_at(book, upper.pressure) is not none
       and boiling_at(book, pressure) is some(boiling) {
-    points = tilted(low, high, share, boiling.vapor, hottest)
-    for at, point in points {
-      if points[at..].any(later => {
+    first_rows = max(low[1].temperature, high[1].temperature)
+    hot = level(low, high, share, first_rows, hottest)
+    cold = tilted(low, high, share, boiling.vapor, min(first_rows, hottest))
+    for at, point in cold {
+      if cold[at..].any(later => {
         later.enthalpy < point.enthalpy - 1e-9 or later.entropy < point.entropy - 1e-9
       }) {
-        return []
+        return hot
       }
     }
 
-    return points
+    return cold + hot
   }
 
-  (temperatures_of(low) + temperatures_of(high))
-    .filter(temperature => coldest <= temperature <= hottest)
-    .sorted_by(temperature => temperature)
-    .map(
-      temperature => between(
-        at_temperature(low, temperature),
-        at_temperature(high, temperature),
-        share,
-      )
-    )
+  level(low, high, share, coldest, hottest)
 }
 
 fn ends(points: [Point]) -> (Point, Point)? { (try points.first(), try points.last()) }

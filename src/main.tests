@@ -185,7 +185,7 @@ test "round pressures that would break a rule give way to the unrounded ones, wi
     (
       samples.text("pumped-drain.plant").replace("=4MPa", "=2MPa").replace("12%", "8%"),
       2,
-      "2 digits: the exhaust of lp would be 8.07% wet, and the limit is 8.00%",
+      "2 digits: the exhaust of lp would be 8.08% wet, and the limit is 8.00%",
     ),
     (
       textbook.replace("=0.7MPa", "=1MPa"),
@@ -193,9 +193,9 @@ test "round pressures that would break a rule give way to the unrounded ones, wi
       "1 digit: pressures must fall strictly along the turbine, but hp exhaust at 1000 kPa follows hp-tap at 1000 kPa",
     ),
     (
-      textbook.replace("=2MPa", "=1230kPa").replace("=0.3MPa", "=178.1kPa"),
+      textbook.replace("=2MPa", "=1239kPa").replace("=0.3MPa", "=180.5kPa"),
       2,
-      "2 digits: the efficiency would be 43.1585%, and as described it's 43.1591%",
+      "2 digits: the efficiency would be 43.159%, and as described it's 43.160%",
     ),
   )
   with_plant(text, () => {

@@ -67,7 +67,7 @@ test "open heaters end up about evenly spaced in temperature" {
 
 test "a poor first guess ends at the same pressures as a good one" {
   poor = edited("reheat", "=2MPa", each("=5MPa", "=701kPa"))
-  expect best_of(poor).pressures == [8000.0, 1230.0, 700.0, 178.1, 8.0]
+  expect best_of(poor).pressures == [8000.0, 1239.0, 700.0, 180.5, 8.0]
 }
 
 test "a fixed tap stays where it is" {

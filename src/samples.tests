@@ -16,8 +16,7 @@ pub fn text(name: Str) -> Text {
 // The superheated table, with only the isobars whose pressures pass this test.
 pub fn isobars_where(is_kept: fn(F64) -> Bool) -> Text {
   rows = text("superheated.csv")
-  rows
-    .lines()
+  rows.lines()
     .filter(line => not (line.cut(',').0.to_float() is some(pressure) and not is_kept(pressure)))
     .join("\n")
 }

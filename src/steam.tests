@@ -118,3 +118,18 @@ test "so is one that would lose enthalpy as it's heated" {
   expect tables.state(10_000.0, :temperature, each(315.0, 330.0, 350.0)) is none
   expect tables.state(3000.0, :temperature, 330.0)?.phase == :superheated
 }
+
+test "but from the first temperature at which both have rows, their blend is still inside" {
+  saturated = samples.tables.saturation
+  rows = """
+    p_MPa,T_C,h,s
+    2,300,3024.3,6.7685
+    2,400,3248.2,7.1290
+    16,350,2617.0,5.3045
+    16,400,2947.5,5.8177
+    """
+  tables = Tables { saturation: saturated, superheated: superheated.read(rows, saturated) }
+  expect tables.state(11_000.0, :temperature, each(325.0, 349.9)) is none
+  expect tables.state(11_000.0, :temperature, 350.0) is some(state)
+    and state.point.enthalpy.is_near(2710.6, 0.05)
+}

@@ -14,7 +14,7 @@ const rounding = 1e-9
 data Isobar { pressure: F64, points: List<Point>, starts_saturated: Bool }
 
 // A point on each of two neighboring isobars, between which it's safe to interpolate. `height` goes
-// from 0 for the coldest pair to 1 for the hottest.
+// from 0 for the coldest pair to 1 where the rungs stop tilting, and stays there.
 data Rung { height: F64, lower: Point, upper: Point }
 
 // `ladders[i]` joins `isobars[i]` to the next isobar.
@@ -78,11 +78,21 @@ fn Isobar.coldest(self) -> F64 { @points[0].temperature }
 
 fn Isobar.hottest(self) -> F64 { @points[@points.size - 1].temperature }
 
+// The temperature of its first row above boiling.
+fn Isobar.first_row(self) -> F64 {
+  @points[if @starts_saturated { 1 } else { 0 }].temperature
+}
+
+// From this temperature up, steam between two isobars owes nothing to the saturation table.
+fn rows_begin(lower: Isobar, upper: Isobar) -> F64 { max(lower.first_row(), upper.first_row()) }
+
+fn Isobar.temperatures_between(self, bottom: F64, top: F64) -> List<F64> {
+  @points.map(point => point.temperature).filter(temperature => bottom < temperature < top)
+}
+
 // Where this isobar's rows lie on the way from one temperature to another.
 fn Isobar.heights(self, bottom: F64, top: F64) -> List<F64> {
-  @points
-    .filter(point => bottom < point.temperature < top)
-    .map(point => curve.share_of(bottom, top, point.temperature))
+  @temperatures_between(bottom, top).map(temperature => curve.share_of(bottom, top, temperature))
 }
 
 fn Isobar.at_temperature(self, temperature: F64) -> Point {
@@ -96,9 +106,17 @@ fn Isobar.at_height(self, bottom: F64, top: F64, height: F64) -> Point {
   @at_temperature(curve.blend(bottom, top, height).clamp(bottom, top))
 }
 
+fn level_rung(lower: Isobar, upper: Isobar, temperature: F64) -> Rung {
+  Rung {
+    height: 1.0,
+    lower: lower.at_temperature(temperature),
+    upper: upper.at_temperature(temperature),
+  }
+}
+
 // Pairs up the points of two isobars, over the temperatures that both reach. Steam that's barely
 // superheated on the lower isobar would be liquid on the upper one, so where both start at
-// saturation the rungs tilt, and the first one follows the saturation line.
+// saturation the first rung follows the saturation line, and the rungs tilt until both have rows.
 fn ladder(lower: Isobar, upper: Isobar) -> List<Rung> {
   claim joins(result, lower, upper)
 
@@ -112,19 +130,21 @@ fn ladder(lower: Isobar, upper: Isobar) -> List<Rung> {
     (shared_bottom, shared_bottom)
   }
 
-  heights = [0.0] + lower.heights(lower_bottom, top) + upper.heights(upper_bottom, top)
+  tilt_end = min(rows_begin(lower, upper), top)
+  heights = [0.0] + lower.heights(lower_bottom, tilt_end) + upper.heights(upper_bottom, tilt_end)
   var rungs = heights.sorted_by(height => height).map(height => Rung {
     height,
-    lower: lower.at_height(lower_bottom, top, height),
-    upper: upper.at_height(upper_bottom, top, height),
+    lower: lower.at_height(lower_bottom, tilt_end, height),
+    upper: upper.at_height(upper_bottom, tilt_end, height),
   })
 
-  rungs.push(Rung {
-    height: 1.0,
-    lower: lower.at_temperature(top),
-    upper: upper.at_temperature(top),
-  })
-
+  var hotter = [tilt_end]
+    + lower.temperatures_between(tilt_end, top)
+    + upper.temperatures_between(tilt_end, top)
+  hotter.sort_by(temperature => temperature)
+  hotter.dedup()
+  for temperature in hotter { rungs.push(level_rung(lower, upper, temperature)) }
+  rungs.push(level_rung(lower, upper, top))
   rungs
 }
 
@@ -140,7 +160,7 @@ pub fn read(text: Str, saturated: SaturationTable) -> SuperheatedTable {
   SuperheatedTable { isobars, ladders }
 }
 
-// Bends a curve so that it starts exactly at `start`, and ends where it did.
+// Bends a curve so that it starts exactly at `start`, and leaves it alone from a height of 1.
 fn pin_start(edit points: List<Point>, rungs: [Rung], start: Point) {
   proved require points.size == rungs.size
   claim points.size == rungs.size
@@ -160,8 +180,8 @@ fn pin_start(edit points: List<Point>, rungs: [Rung], start: Point) {
   points[0] = start
 }
 
-// Between isobars that are very far apart, that bend can make hotter steam hold less heat, and such
-// a curve is no use. Two rungs at nearly the same height may differ by rounding alone.
+// Between isobars that are very far apart, that bend can make hotter steam hold less heat, and then
+// the bent part is no use. Two rungs at nearly the same height may differ by rounding alone.
 fn turns_back(points: [Point]) -> Bool {
   for at in 1..points.size {
     if points[at].enthalpy < points[at - 1].enthalpy - rounding { return true }
@@ -204,7 +224,10 @@ pub fn SuperheatedTable.vapor_curve(self, pressure: F64, saturated_vapor: Point?
   var points = @ladders[low].map(rung => rung.lower.toward(rung.upper, share))
   if lower.starts_saturated and upper.starts_saturated and saturated_vapor is some(start) {
     pin_start(edit points, @ladders[low], start)
-    if turns_back(points) { return [] }
+    if turns_back(points) {
+      unbent = points.partition_point(point => point.temperature < rows_begin(lower, upper))
+      return points[unbent..]
+    }
   }
 
   points

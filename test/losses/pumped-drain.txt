@@ -8,9 +8,9 @@ State at each connection, optimized
   boiler -> hp               100.00  15000  600.0   3583.3     6.6797  superheated
   hp-tap -> heater.steam      17.54   4000  379.0   3163.5     6.6927  superheated
   hp -> reheater              82.46   4000  379.0   3163.5     6.6927  superheated
-  reheater -> lp              82.46   3600  600.0   3677.5     7.4214  superheated
-  lp-tap -> deaerator.steam   12.67    500  289.4   3042.7     7.4214  superheated
-  lp -> condenser             69.79     10   45.8   2351.8     7.4214  wet, x = 0.9030
+  reheater -> lp              82.46   3600  600.0   3677.3     7.4211  superheated
+  lp-tap -> deaerator.steam   12.67    500  289.3   3042.5     7.4211  superheated
+  lp -> condenser             69.79     10   45.8   2351.8     7.4211  wet, x = 0.9030
   condenser -> pump1          69.79     10   45.8    191.8     0.6492  saturated liquid
   pump1 -> deaerator          69.79    470   45.8    192.3     0.6492  liquid
   deaerator -> pump2          82.46    470  149.6    630.4     1.8373  saturated liquid
@@ -30,19 +30,19 @@ Pressure losses
   heater     16279    16129        0.003
 
 Energy, in kJ for each kg from the boiler
-  fuel burned                2915.6
-  heat into the steam        2915.6
-  heat out at the condenser  1507.5
-  turbine work               1425.4
-  generator output           1425.4
+  fuel burned                2915.4
+  heat into the steam        2915.4
+  heat out at the condenser  1507.4
+  turbine work               1425.2
+  generator output           1425.2
   pump work                    17.2
-  net electricity            1408.2
+  net electricity            1408.0
 
-Overall efficiency, as described: 48.297% (heat rate 7454 kJ/kWh)
-Overall efficiency, optimized: 48.297% (heat rate 7454 kJ/kWh)
+Overall efficiency, as described: 48.296% (heat rate 7454 kJ/kWh)
+Overall efficiency, optimized: 48.296% (heat rate 7454 kJ/kWh)
 
 What each additional heater is worth, with the pressures optimized again for each
   heaters  added      efficiency %  points gained  fuel saved %
-        0                   44.461
-        1  deaerator        47.011          2.550          5.42
-        2  heater           48.297          1.287          2.66
+        0                   44.459
+        1  deaerator        47.009          2.550          5.42
+        2  heater           48.296          1.287          2.66

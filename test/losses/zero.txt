@@ -3,9 +3,9 @@ State at each connection, as described
   boiler -> hp                      100.00   8000  480.0   3348.9     6.6589  superheated
   hp-tap -> heater.steam             15.21   2000  275.2   2964.3     6.6589  superheated
   hp -> reheater                     84.79    700  164.9   2741.7     6.6589  wet, x = 0.9898
-  reheater -> lp                     84.79    700  440.0   3354.1     7.7586  superheated
-  lp-tap -> deaerator.steam           9.41    300  315.8   3102.2     7.7586  superheated
-  lp -> condenser                    75.38      8   41.5   2428.7     7.7586  wet, x = 0.9386
+  reheater -> lp                     84.79    700  440.0   3353.3     7.7575  superheated
+  lp-tap -> deaerator.steam           9.41    300  316.0   3101.6     7.7575  superheated
+  lp -> condenser                    75.38      8   41.5   2428.4     7.7575  wet, x = 0.9384
   condenser -> pump1                 75.38      8   41.5    173.8     0.5925  saturated liquid
   pump1 -> deaerator                 75.38    300   41.5    174.1     0.5925  liquid
   deaerator -> pump2                100.00    300  133.5    561.5     1.6718  saturated liquid
@@ -14,12 +14,12 @@ State at each connection, as described
   heater -> boiler                  100.00   8000  205.0    882.4     2.3774  liquid
 
 Energy, in kJ for each kg from the boiler
-  fuel burned                2985.8
-  heat into the steam        2985.8
-  heat out at the condenser  1699.7
-  turbine work               1294.6
-  generator output           1294.6
+  fuel burned                2985.1
+  heat into the steam        2985.1
+  heat out at the condenser  1699.4
+  turbine work               1294.2
+  generator output           1294.2
   pump work                     8.5
-  net electricity            1286.1
+  net electricity            1285.8
 
-Overall efficiency, as described: 43.075% (heat rate 8358 kJ/kWh)
+Overall efficiency, as described: 43.072% (heat rate 8358 kJ/kWh)
