@@ -284,3 +284,10 @@ test "steam between isobars that are far apart is as it's found by hand" with sc
       == CommandResult { stdout: other_case("wide-gap.txt") }
   })
 }
+
+test "a plant that runs as it's written without a loss has a figure of points lost" with scenarios {
+  with_plant(other_case("runs-as-written.plant"), () => {
+    expect run_command("plant sat sup")
+      == CommandResult { stdout: other_case("runs-as-written.txt") }
+  })
+}
