@@ -48,7 +48,7 @@ fn moved(pressures: [F64], levels: [Size], step: F64) -> List<F64> {
   trial
 }
 
-fn attempt(plant: Plant, tables: Tables, pressures: [F64]) -> Balance? {
+pub fn attempt(plant: Plant, tables: Tables, pressures: [F64]) -> Balance? {
   balance.solve(plant, tables, pressures) catch _ { none }
 }
 

@@ -31,12 +31,18 @@ pub spec fn Study.obeys_rules(self, described: Design) -> Bool {
     and every addition in @additions { is_fair(addition.cycle, described) }
 }
 
+// Whether this plant is acceptable at the pressures that the student wrote.
+spec fn runs_as_written(plant: Plant, tables: Tables) -> Bool {
+  optimizer.attempt(plant, tables, plant.described_pressures()) is not none
+}
+
 // The best design for what's left of the plant. An exhaust whose tap is gone stays free to move, or
 // the gain from a better reheat pressure would be put down to that tap's heater.
 fn optimized_again(plant: Plant, tables: Tables, best: Balance, take smaller: Plant) -> Cycle? {
   proved require plant.is_allowed_by(plant.design(), best.pressures)
   proved require identical(smaller.design().max_wetness, plant.design().max_wetness)
   claim is_fair(result, plant.design())
+  claim if runs_as_written(old smaller, tables) { result is not none }
 
   var pressures = List<F64>(), free = List<Size>()
   for at, level in smaller.levels {
@@ -64,6 +70,7 @@ fn optimized_again(plant: Plant, tables: Tables, best: Balance, take smaller: Pl
 fn best_with(plant: Plant, tables: Tables, best: Balance, kept: [Text]) -> Cycle? {
   proved require plant.is_allowed_by(plant.design(), best.pressures)
   claim is_fair(result, plant.design())
+  claim if runs_as_written(removal.with_only(plant, kept), tables) { result is not none }
 
   optimized_again(plant, tables, best, removal.with_only(plant, kept))
 }
@@ -101,6 +108,9 @@ pub fn study(plant: Plant, tables: Tables, best: Balance) -> Study {
 pub fn without_each_loss(plant: Plant, tables: Tables, best: Balance) -> List<Cycle?> {
   proved require plant.is_allowed_by(plant.design(), best.pressures)
   claim every cycle in result { is_fair(cycle, plant.design()) }
+  claim every at, part in plant.design().parts_with_losses() {
+    if runs_as_written(removal.without_loss(plant, part.name), tables) { result[at] is not none }
+  }
 
   plant.design().parts_with_losses().map(part => {
     optimized_again(plant, tables, best, removal.without_loss(plant, part.name))

@@ -99,6 +99,12 @@ fn pressure_after(cycle: Cycle, name: Str) -> F64 {
   cycle.best.streams.states[cycle.plant.layout.wired.leaving(name, :main)].pressure
 }
 
+// Only a station that's rejected as it's written may go without a design.
+fn expect_rejected(station: Station) {
+  plant = station.plant()
+  expect balance.solve(plant, tables, plant.described_pressures()) fails Rejection(_)
+}
+
 test "each row of any station's table has the model's answer for just those heaters" (seed: u64) {
   set_time_limit(120s)
   station = trains.draw_either(seed, 3)
@@ -109,7 +115,10 @@ test "each row of any station's table has the model's answer for just those heat
   expect added.sorted() == station.bleeds.map(bleed => "h{bleed.number}")
 
   for count, row in [found.without_heaters] + found.additions.map(addition => addition.cycle) {
-    cycle = row else continue
+    cycle = row else {
+      expect_rejected(with_heaters(station, added[..count]))
+      continue
+    }
 
     // The model takes only the free pressures from the row, and all the rest from the station.
     moved = station.with_free_pressures(name => {
@@ -144,7 +153,11 @@ test "each figure of points lost has the model's answer without just that loss" 
   expect found.size == parts.size
 
   for at, part in parts {
-    cycle = found[at] else continue
+    cycle = found[at] else {
+      expect_rejected(station.without_loss(part.name))
+      continue
+    }
+
     moved = station.with_free_pressures(name => pressure_after(cycle, name))
     model.expect_agreement(moved.without_loss(part.name), cycle.plant, cycle.best, model.usual)
   }
