@@ -24,6 +24,7 @@ None.
     `--as-described` gives the same states and the same efficiency.
 14. Each of two neighboring isobars has a first row above boiling. From the hotter of those upward,
     steam's h and s lie between the two isobars', whatever the saturation table says.
+15. No cell says `rejected` for a design that's acceptable at the pressures that I wrote.
 
 ## Other rules that a user would notice
 These fourteen readings of the spec are settled, since the owner has accepted them:
@@ -39,7 +40,8 @@ These fourteen readings of the spec are settled, since the owner has accepted th
 - Compressed water has the textbook's formula, though that's 2.8% high at 25 MPa and 300 C.
 - The search finds the nearest peak, and doesn't restart from far away.
 - To find an acceptable design, the table of worth moves one pressure at a time from the whole
-  plant's, so it can miss a design that needs two moved.
+  plant's. If that finds none, it starts from the written pressures. Where those are rejected too, it
+  can miss a design that needs two moved.
 - The optimizer can't shut a heater off. A heater at zero bleed still holds the other pressures
   back, and an exhaust tap ties its heater to the reheat pressure. So a heater's worth can be
   negative, and an earlier row can beat the optimized design.

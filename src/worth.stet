@@ -2,6 +2,7 @@
 // plant, and optimizing its pressures again.
 import ./balance { Balance }
 import ./design { Design }
+import ./levels { Level }
 import ./optimizer
 import ./plant { Plant }
 import ./removal
@@ -31,34 +32,57 @@ pub spec fn Study.obeys_rules(self, described: Design) -> Bool {
     and every addition in @additions { is_fair(addition.cycle, described) }
 }
 
-// Whether this plant is acceptable at the pressures that the student wrote.
-spec fn runs_as_written(plant: Plant, tables: Tables) -> Bool {
-  optimizer.attempt(plant, tables, plant.described_pressures()) is not none
+// The position in the whole plant of a level of what's left of it.
+fn original(plant: Plant, level: Level) -> Size {
+  claim result < plant.levels.size and plant.levels[result].owner == level.owner
+
+  plant.levels.find_where(other => other.owner == level.owner)
+    else panic("taking heaters out adds no level")
 }
 
-// The best design for what's left of the plant. An exhaust whose tap is gone stays free to move, or
-// the gain from a better reheat pressure would be put down to that tap's heater.
+// Of the whole plant's pressures, those that `smaller` has a level for.
+fn carried_over(plant: Plant, smaller: Plant, pressures: [F64]) -> List<F64> {
+  claim if plant.is_allowed_by(plant.design(), pressures) {
+    smaller.is_allowed_by(plant.design(), result)
+  }
+
+  smaller.levels.map(level => pressures[original(plant, level)])
+}
+
+// An exhaust whose tap is gone stays free to move, or the gain from a better reheat pressure would
+// be put down to that tap's heater.
+fn still_free(plant: Plant, smaller: Plant) -> List<Size> {
+  claim every at in result {
+    at < smaller.levels.size and plant.design().frees(smaller.levels[at].owner)
+  }
+
+  var free = List<Size>()
+  for at, level in smaller.levels {
+    if plant.levels[original(plant, level)].is_free { free.push(at) }
+  }
+
+  free
+}
+
+// Whether what's left of the plant is acceptable at the pressures that the student wrote.
+spec fn runs_as_written(plant: Plant, tables: Tables, smaller: Plant) -> Bool {
+  written = carried_over(plant, smaller, plant.described_pressures())
+  optimizer.attempt(smaller, tables, written) is not none
+}
+
+// The best design for what's left of the plant. The search starts near the whole plant's optimized
+// pressures, or failing that, at the written ones.
 fn optimized_again(plant: Plant, tables: Tables, best: Balance, take smaller: Plant) -> Cycle? {
   proved require plant.is_allowed_by(plant.design(), best.pressures)
   proved require identical(smaller.design().max_wetness, plant.design().max_wetness)
   claim is_fair(result, plant.design())
-  claim if runs_as_written(old smaller, tables) { result is not none }
+  claim if runs_as_written(plant, tables, old smaller) { result is not none }
 
-  var pressures = List<F64>(), free = List<Size>()
-  for at, level in smaller.levels {
-    original = plant.levels.find_where(other => other.owner == level.owner)
-      else panic("taking heaters out adds no level")
-    pressures.push(best.pressures[original])
-    if plant.levels[original].is_free { free.push(at) }
-  }
-
-  // What follows moves only the levels in `free`, so these two facts keep the others in place.
-  prove smaller.is_allowed_by(plant.design(), pressures)
-  prove every at in free {
-    at < smaller.levels.size and plant.design().frees(smaller.levels[at].owner)
-  }
-
-  start = try optimizer.acceptable_near(smaller, tables, pressures, free)
+  free = still_free(plant, smaller)
+  pressures = carried_over(plant, smaller, best.pressures)
+  written = carried_over(plant, smaller, plant.described_pressures())
+  start = optimizer.acceptable_near(smaller, tables, pressures, free)
+    else try optimizer.attempt(smaller, tables, written)
   optimized = optimizer.optimize(smaller, tables, start, free)
 
   // The rule about the levels gives the one about the connections.
@@ -70,7 +94,7 @@ fn optimized_again(plant: Plant, tables: Tables, best: Balance, take smaller: Pl
 fn best_with(plant: Plant, tables: Tables, best: Balance, kept: [Text]) -> Cycle? {
   proved require plant.is_allowed_by(plant.design(), best.pressures)
   claim is_fair(result, plant.design())
-  claim if runs_as_written(removal.with_only(plant, kept), tables) { result is not none }
+  claim if runs_as_written(plant, tables, removal.with_only(plant, kept)) { result is not none }
 
   optimized_again(plant, tables, best, removal.with_only(plant, kept))
 }
@@ -109,7 +133,9 @@ pub fn without_each_loss(plant: Plant, tables: Tables, best: Balance) -> List<Cy
   proved require plant.is_allowed_by(plant.design(), best.pressures)
   claim every cycle in result { is_fair(cycle, plant.design()) }
   claim every at, part in plant.design().parts_with_losses() {
-    if runs_as_written(removal.without_loss(plant, part.name), tables) { result[at] is not none }
+    if runs_as_written(plant, tables, removal.without_loss(plant, part.name)) {
+      result[at] is not none
+    }
   }
 
   plant.design().parts_with_losses().map(part => {
