@@ -291,3 +291,17 @@ test "a plant that runs as it's written without a loss has a figure of points lo
       == CommandResult { stdout: other_case("runs-as-written.txt") }
   })
 }
+
+test "the states that hold the table of worth back are named under it" with scenarios {
+  vapor = samples.isobars_where(pressure => pressure >= 1000.0)
+  with_files(other_case("short-tables.plant"), samples.text("saturated.csv"), vapor, () => {
+    expect run_command("plant sat sup") == CommandResult { stdout: other_case("short-tables.txt") }
+  })
+}
+
+test "the state that leaves a loss with no figure is named under the losses" with scenarios {
+  (boiling, vapor) = (loss_case("saturated.csv"), other_case("short-isobar.csv"))
+  with_files(other_case("short-isobar.plant"), boiling, vapor, () => {
+    expect run_command("plant sat sup") == CommandResult { stdout: other_case("short-isobar.txt") }
+  })
+}
