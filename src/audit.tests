@@ -8,11 +8,29 @@ data Connection { outlet: Text, inlet: Text, flow: F64, pressure: F64, enthalpy:
 
 fn number(word: Str) -> F64 { word.to_float() else panic("the report has a number here") }
 
-// The words of each row of the section whose title begins like this.
-fn rows_of(report: Str, title: Str) -> List<List<Text>> {
-  section = report.split_text("\n\n").first_where(part => part.starts_with(title))
+// The section whose title begins like this.
+pub fn section_of(report: Str, title: Str) -> Text {
+  report.split_text("\n\n").first_where(part => part.starts_with(title))
     else panic("the report has this section")
-  section.lines()[2..].map(line => line.words().map(word => copy word))
+}
+
+// The words of each row of that section, without the notes under it.
+fn rows_of(report: Str, title: Str) -> List<List<Text>> {
+  section = section_of(report, title)
+  section.lines()[2..].filter(line => not line.contains(": ")).map(line => line.words().map(word => copy word))
+}
+
+// Whether two reports agree on this column of a section, as closely as two searches would.
+pub fn has_same_figures(report: Str, other: Str, title: Str, column: Int) -> Bool {
+  theirs = rows_of(other, title)
+  for at, row in rows_of(report, title) {
+    // The row with no heaters has no name.
+    cell = if row.size == 2 { 1 } else { column }
+    if row[cell] == theirs[at][cell] { continue }
+    if not (row[cell].to_float() is some(one) and theirs[at][cell].to_float() is some(two) and one.is_near(two, 0.02)) { return false }
+  }
+
+  true
 }
 
 fn connections_in(report: Str) -> List<Connection> {
@@ -214,7 +232,7 @@ pub fn check_comparison(report: Str, before: Str, after: Str) {
   unrounded = if report.contains("before rounding") { "before rounding" } else { "optimized" }
   expect number(worth[worth.size - 1][2]) / 100.0 == efficiency_in(report, unrounded)
 
-  for row in rows_of(report, "Bleed pressures").filter(row => row[1] != "can't") {
+  for row in rows_of(report, "Bleed pressures") {
     for (column, states) in [(2, connections_in(before)), (4, connections_in(after))] {
       tap = leaving(states, row[0])
       expect tap.inlet == "{row[1]}.steam"

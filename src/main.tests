@@ -305,3 +305,64 @@ test "the state that leaves a loss with no figure is named under the losses" wit
     expect run_command("plant sat sup") == CommandResult { stdout: other_case("short-isobar.txt") }
   })
 }
+
+// The example superheated table, with nothing above 425 C on the first isobar above this pressure.
+fn with_short_isobar(above: F64) -> Text {
+  all = samples.text("superheated.csv")
+  short = all.lines().filter_map(line => line.cut(',').0.to_float()).first_where(it => it > above)
+  kept = all.lines().filter(line => {
+    cells = line.split(',').filter_map(cell => cell.to_float())
+    not (cells is [pressure, temperature, ..] and pressure == short and temperature > 425.0)
+  })
+
+  kept.join("\n")
+}
+
+fn tables_with(vapor: Str) -> Tables {
+  Tables { ..samples.tables, superheated: superheated.read(vapor, samples.tables.saturation) }
+}
+
+// The full report, or none if the design is rejected.
+fn report_with(plant: Plant, tables: Tables) -> Text? {
+  described = balance.solve(plant, tables, plant.described_pressures()) catch _ { return none }
+  optimized_report(plant, tables, described, none).filter_map(section => section).join("\n")
+}
+
+// Returns whether the whole plant isn't held back by these tables, and yet a column of this section
+// would change with all the example's rows. The section then has to name a state.
+fn check_held_back(station: Station, short: Tables, title: Str, column: Int) -> Bool {
+  if station.bleeds.is_empty() { return false }
+  report = report_with(station.plant(), short) else return false
+  if audit.section_of(report, "Bleed pressures").contains("outside the") { return false }
+  fuller = report_with(station.plant(), samples.tables) else panic("it has every row")
+  if audit.has_same_figures(report, fuller, title, column) { return false }
+  expect audit.section_of(report, title).contains("outside the tables: ")
+  true
+}
+
+// These two have fixed seeds, since a rare station has a second peak that only one run finds.
+test "a table of worth that would change with fuller tables names a state" {
+  set_time_limit(120s)
+  var held_back = 0
+  for lowest in [200.0, 500.0, 1000.0] {
+    short = tables_with(samples.isobars_where(pressure => pressure >= lowest))
+    for seed in 0..1000 {
+      if check_held_back(trains.draw(u64(seed), 2), short, "What each", 2) { held_back += 1 }
+    }
+  }
+
+  expect held_back >= 5
+}
+
+test "so do points lost that would" {
+  set_time_limit(120s)
+  var held_back = 0
+  for seed in 0..1000 {
+    station = trains.draw_with_losses(u64(seed), 1)
+    if station.stages[0].reheat_loss is :nothing { continue }
+    short = tables_with(with_short_isobar(station.stages[0].exhaust))
+    if check_held_back(station, short, "Pressure losses", 3) { held_back += 1 }
+  }
+
+  expect held_back >= 10
+}
