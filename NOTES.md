@@ -1,7 +1,13 @@
 # Notes
 
 ## Open questions about the spec
-None.
+- **What's an exhaust called once its tap is gone?** It stays free to move in the table of worth, so
+  the tables can hold it back. Its line names the tap that it has in the whole plant, as in "with no
+  heaters, t can't go higher".
+- **Should more states be named than the two kinds that the lines cover?** A line names a state that's
+  within 0.2% of a design that was found, or that stopped the first solve where none was. So there's
+  none if that solve broke another rule, and only later trials were outside the tables. Nor is there
+  one if the search ends on a lower peak, clear of the edge, because a long step was outside them.
 
 ## Rules that must always hold
 1. Every outlet connects to exactly one inlet.
@@ -25,6 +31,7 @@ None.
 14. Each of two neighboring isobars has a first row above boiling. From the hotter of those upward,
     steam's h and s lie between the two isobars', whatever the saturation table says.
 15. No cell says `rejected` for a design that's acceptable at the pressures that I wrote.
+16. No comparison is held back by my tables without a state being named.
 
 ## Other rules that a user would notice
 These fourteen readings of the spec are settled, since the owner has accepted them:
@@ -80,13 +87,16 @@ The rest:
 - A plant with no heaters gets the `--as-described` report, even with `--digits`, so its losses have
   no points lost.
 - The table of worth adds whichever heater gains the most next, so a row isn't always the best set
-  of that size. A row for which no acceptable design is found says "rejected", with no reason.
+  of that size. A row for which no acceptable design is found says "rejected", and only gives a
+  reason if that's a state outside the tables.
 - In that table, a missing heater's tap, drain pump and mixer go with it, and drains run on to the
   next heater back. Where an open heater is missing, the pump after it does the work of both. An
   exhaust that the optimizer may move stays free in every row. A missing heater's loss and its tap's
   go too, and all other losses stay.
 - The search behind a figure of points lost starts from the optimized pressures, and looks for
-  acceptable ones as the table of worth does. A cell that says "rejected" gives no reason.
+  acceptable ones as the table of worth does. A cell that says "rejected" gives a reason as it does.
+- Within a row of worth, the lines on missing states go design by design, in the order of the heater
+  that each would add. A tap's "higher" comes before its "lower".
 - A superheated row whose T_C is "sat", or within 1 K of boiling, gives way to the saturation table,
   so it isn't its isobar's first row above boiling.
 - Between two isobars, only the temperatures that both reach are inside the tables, though if both

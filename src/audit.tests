@@ -17,7 +17,9 @@ pub fn section_of(report: Str, title: Str) -> Text {
 // The words of each row of that section, without the notes under it.
 fn rows_of(report: Str, title: Str) -> List<List<Text>> {
   section = section_of(report, title)
-  section.lines()[2..].filter(line => not line.contains(": ")).map(line => line.words().map(word => copy word))
+  section.lines()[2..]
+    .filter(line => not line.contains(": "))
+    .map(line => line.words().map(word => copy word))
 }
 
 // Whether two reports agree on this column of a section, as closely as two searches would.
@@ -27,7 +29,11 @@ pub fn has_same_figures(report: Str, other: Str, title: Str, column: Int) -> Boo
     // The row with no heaters has no name.
     cell = if row.size == 2 { 1 } else { column }
     if row[cell] == theirs[at][cell] { continue }
-    if not (row[cell].to_float() is some(one) and theirs[at][cell].to_float() is some(two) and one.is_near(two, 0.02)) { return false }
+    if not (row[cell].to_float() is some(one)
+        and theirs[at][cell].to_float() is some(two)
+        and one.is_near(two, 0.02)) {
+      return false
+    }
   }
 
   true

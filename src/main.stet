@@ -62,7 +62,8 @@ fn optimized_report(
   proved require described.obeys_rules(plant)
   proved require plant.is_as_described(described.pressures)
 
-  best = optimizer.optimize(plant, tables, described, plant.free_levels())
+  free = plant.free_levels()
+  best = optimizer.optimize(plant, tables, described, free)
   var shown = copy best, not_rounded = "", before_rounding = ""
   if digits is some(count) {
     before_rounding = report.efficiency("before rounding", best)
@@ -74,7 +75,7 @@ fn optimized_report(
 
   // Points lost and the table of worth compare unrounded designs, so they go by `best`.
   [
-    report.pressures(plant, described, shown, optimizer.restraints(plant, tables, shown))
+    report.pressures(plant, described, shown, optimizer.restraints(plant, tables, shown, free))
       + not_rounded,
     report.states("optimized", plant, shown),
     report.losses(plant, shown, (best.efficiency, worth.without_each_loss(plant, tables, best))),

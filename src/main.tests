@@ -366,3 +366,40 @@ test "so do points lost that would" {
 
   expect held_back >= 10
 }
+
+// The lines under the table of this section.
+fn notes_under(title: Str, report: Str) -> List<Text> {
+  section = audit.section_of(report, title)
+  section.lines().filter(line => line.contains(": ")).map(line => copy line.trim())
+}
+
+test "each table has the first line for each tap and direction, row by row, rounded or not"
+    with scenarios {
+  (boiling, _) = samples.text("saturated.csv").cut_text("\n1800,")
+  vapor = samples.isobars_where(pressure => pressure >= 1000.0)
+  too_high = "t3 can't go higher: outside the saturation table: h3.drain -> h2.drains at 1603 kPa"
+  too_low = "at 998 kPa and s = 6.7264 kJ/kg.K"
+  with_files(other_case("three-heaters.plant"), boiling, vapor, () => {
+    report = run_command("{each("", "--digits 2 ")}plant sat sup").stdout
+    expect notes_under("Pressure losses", report) == [
+      "without the loss in h2, {too_high}",
+      "without the loss in h2, t2 can't go lower: outside the tables: t2 -> h2.steam {too_low}",
+    ]
+    expect notes_under("What each", report) == [
+      "with only h3, t3 can't go lower: outside the tables: t3 -> h3.steam {too_low}",
+      "with only h2, t2 can't go lower: outside the tables: t2 -> h2.steam {too_low}",
+      "with only h1, t1 can't go higher: outside the tables: t1 -> h1.steam at 273.2 kPa and h = 2720.7 kJ/kg",
+      "with only h3 and h2, {too_high}",
+    ]
+  })
+}
+
+test "an exhaust that's held back once its tap is gone still goes by the tap's name"
+    with scenarios {
+  vapor = with_short_isobar(3000.0)
+  with_files(other_case("exhaust-tap.plant"), samples.text("saturated.csv"), vapor, () => {
+    expect notes_under("What each", run_command("plant sat sup").stdout) == [
+      "with no heaters, t can't go higher: outside the tables: r -> lp at 3006 kPa and T = 550.0 C",
+    ]
+  })
+}

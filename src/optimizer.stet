@@ -229,9 +229,9 @@ pub fn acceptable_near(plant: Plant, tables: Tables, pressures: [F64], free: [Si
 // Why a pressure couldn't be tried a little further in one direction.
 pub data Restraint { level: Size, is_upward: Bool, reason: Rejection }
 
-pub fn restraints(plant: Plant, tables: Tables, best: Balance) -> List<Restraint> {
+pub fn restraints(plant: Plant, tables: Tables, best: Balance, free: [Size]) -> List<Restraint> {
   var found = List<Restraint>()
-  for level in plant.free_levels() {
+  for level in free {
     for step in [restraint_step, -restraint_step] {
       _ = balance.solve(plant, tables, moved(best.pressures, [level], step)) catch reason {
         found.push(Restraint { level, is_upward: step > 0.0, reason })

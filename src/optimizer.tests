@@ -76,7 +76,7 @@ test "a fixed tap stays where it is" {
 }
 
 fn restraints_of(plant: Plant) -> List<Text> {
-  restraints(plant, tables, best_of(plant)).map(restraint => {
+  restraints(plant, tables, best_of(plant), plant.free_levels()).map(restraint => {
     "{plant.levels[restraint.level].label} {restraint.is_upward}: {restraint.reason.message()}"
   })
 }
@@ -100,7 +100,8 @@ test "a search that runs into the edge of the tables stops there, and names the 
     plant.free_levels(),
   )
   expect best.pressures[3] == 200.0
-  expect restraints(plant, short, best).map(restraint => restraint.reason.message())
+  expect restraints(plant, short, best, plant.free_levels())
+      .map(restraint => restraint.reason.message())
     == ["outside the tables: lp-tap -> deaerator.steam at 199.6 kPa and s = 7.7585 kJ/kg.K"]
 }
 
@@ -201,7 +202,7 @@ test "where a rule holds the search back, no direction leads to a better design"
       if has_losses { trains.draw_with_losses(u64(seed), 4) } else { trains.draw(u64(seed), 4) }
     )
     best = best_of(plant) catch Rejection(_) { continue }
-    if restraints(plant, tables, best).is_empty() { continue }
+    if restraints(plant, tables, best, plant.free_levels()).is_empty() { continue }
     expect best_by_chance(plant, best) - best.efficiency < 0.0002
     held_back += 1
   }
@@ -213,7 +214,8 @@ test "where a rule holds the search back, no direction leads to a better design"
 fn expect_best_against(rule: Str, station: Station) {
   plant = station.plant()
   best = best_of(plant)
-  expect restraints(plant, tables, best).any(held => held.reason.message().contains(rule))
+  expect restraints(plant, tables, best, plant.free_levels())
+    .any(held => held.reason.message().contains(rule))
   expect best_by_chance(plant, best) - best.efficiency < 0.00002
 }
 

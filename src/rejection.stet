@@ -24,6 +24,8 @@ pub type Rejection =
   | unbalanced(part: Text)
   | no_solution
 
+pub fn Rejection.is_outside_tables(self) -> Bool { self is :no_saturation(_) | :no_state(_, _, _) }
+
 fn Place.text(self) -> Text { "{@name} at {units.kilopascals(@pressure)} kPa" }
 
 // A share as a percentage, with as many places as it takes to tell it from `other`.

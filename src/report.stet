@@ -7,7 +7,7 @@ import ./plant { Plant }
 import ./rounding { Digits, Obstacle }
 import ./steam { Phase }
 import ./units
-import ./worth { Cycle, Study }
+import ./worth { Edge, Outcome, Study }
 
 fn section(title: Str, rows: [List<Text>], alignments: [Align]) -> Text {
   lines = unicode.format_table(rows, alignments).lines().map(line => "  {line}".trim_end() + "\n")
@@ -24,10 +24,30 @@ fn phase_name(phase: Phase) -> Text {
   }
 }
 
-fn restraint_line(plant: Plant, restraint: Restraint) -> Text {
+fn blocked_move(plant: Plant, restraint: Restraint) -> Text {
   tap = plant.levels[restraint.level].tap else panic("only a tap makes a level free")
   direction = if restraint.is_upward { "higher" } else { "lower" }
-  "  {tap} can't go {direction}: {restraint.reason.message()}\n"
+  "{tap} can't go {direction}"
+}
+
+fn restraint_note(plant: Plant, restraint: Restraint) -> Text {
+  "{blocked_move(plant, restraint)}: {restraint.reason.message()}"
+}
+
+// Each edge comes with the words for its design. Only the first is shown for each tap and
+// direction, and for each reason that has no tap.
+fn edge_lines(plant: Plant, edges: [(Text, Edge)]) -> Text {
+  var lines = "", shown = Set<Text>()
+  for (compared, edge) in edges {
+    (subject, note) = match edge {
+      :restraint(held) => (blocked_move(plant, held), restraint_note(plant, held))
+      :no_design(reason) => (reason.message(), reason.message())
+    }
+
+    if shown.add(subject) { lines.add("  {compared}, {note}\n") }
+  }
+
+  lines
 }
 
 pub fn obstacle_line(digits: Digits, obstacle: Obstacle) -> Text {
@@ -55,7 +75,7 @@ pub fn pressures(plant: Plant, described: Balance, best: Balance, restraints: [R
   }
 
   section("Bleed pressures", rows, [:left, :left, :right, :right, :right, :right])
-    + restraints.map(restraint => restraint_line(plant, restraint)).join("")
+    + restraints.map(restraint => "  {restraint_note(plant, restraint)}\n").join("")
 }
 
 pub fn states(title: Str, plant: Plant, solved: Balance) -> Text {
@@ -114,21 +134,26 @@ fn points_lost(with_loss: F64, without_loss: F64?) -> Text {
 
 // Returns none for a plant with no losses. Only the optimized report has a `comparison`, which is
 // the unrounded efficiency with all the losses, and the design without each in turn.
-pub fn losses(plant: Plant, solved: Balance, comparison: (F64, List<Cycle?>)?) -> Text? {
+pub fn losses(plant: Plant, solved: Balance, comparison: (F64, List<Outcome>)?) -> Text? {
   proved require solved.obeys_rules(plant)
-  proved require if comparison is some((_, cycles)) {
-    every cycle in cycles { worth.is_fair(cycle, plant.design()) }
+  proved require if comparison is some((_, outcomes)) {
+    every outcome in outcomes { worth.is_fair(outcome.cycle, plant.design()) }
   }
 
-  var heading: List<Text> = ["part", "in kPa", "out kPa"]
-  var rows = plant.design().parts_with_losses().map(part => loss_row(plant, solved, part))
+  parts = plant.design().parts_with_losses()
+  var heading: List<Text> = ["part", "in kPa", "out kPa"], edges = List<(Text, Edge)>()
+  var rows = parts.map(part => loss_row(plant, solved, part))
   if rows.is_empty() { return none }
-  if comparison is some((with_all, cycles)) {
+  if comparison is some((with_all, outcomes)) {
     heading.push("points lost")
-    for at, cycle in cycles { rows[at].push(points_lost(with_all, cycle?.best.efficiency)) }
+    for at, outcome in outcomes {
+      rows[at].push(points_lost(with_all, outcome.cycle?.best.efficiency))
+      for edge in outcome.edges { edges.push(("without the loss in {parts[at].name}", edge)) }
+    }
   }
 
   section("Pressure losses", [heading] + rows, [:left, :right, :right, :right])
+    + edge_lines(plant, edges)
 }
 
 pub fn energy(solved: Balance) -> Text {
@@ -172,11 +197,18 @@ fn worth_table(without_heaters: F64?, additions: [(Text, F64?)]) -> Text {
   section(title, rows, [:right, :left, :right, :right, :right])
 }
 
+// The heaters are named in the order of the table of bleeds.
+fn with_heaters(plant: Plant, kept: [Text]) -> Text {
+  if kept.is_empty() { return "with no heaters" }
+  names = plant.bleeds.map(bleed => copy plant.heater_name(bleed)).filter(name => kept.has(name))
+  "with only {names.join(" and ")}"
+}
+
 pub fn heater_worth(plant: Plant, study: Study) -> Text {
   proved require study.obeys_rules(plant.design())
 
   worth_table(
     study.without_heaters?.best.efficiency,
     study.additions.map(addition => (copy addition.heater, addition.cycle?.best.efficiency)),
-  )
+  ) + edge_lines(plant, study.edges.map(((kept, edge)) => (with_heaters(plant, kept), edge)))
 }

@@ -1,3 +1,6 @@
+import ./rejection { Place }
+import ./trains
+
 test "a row with no acceptable design says so, and the next has no gain to show" {
   rows = worth_table(0.3, [("a", 0.4), ("b", none), ("c", 0.45)])
     .lines()[2..]
@@ -10,4 +13,15 @@ test points_lost {
   0.4, 0.39877   => "-0.123"
   0.4, 0.3999999 => "0.000"
   0.4, none      => "rejected"
+}
+
+test "a reason with no tap is shown once" {
+  edges = [("a", 1.0), ("b", 2.0), ("c", 1.0)].map(((compared, pressure)) => {
+    (copy compared, Edge.no_design(:no_saturation(Place { name: "here", pressure })))
+  })
+
+  expect edge_lines(trains.plant_with([:open]), edges).lines() == [
+    "  a, outside the saturation table: here at 1 kPa",
+    "  b, outside the saturation table: here at 2 kPa",
+  ]
 }

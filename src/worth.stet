@@ -3,18 +3,33 @@
 import ./balance { Balance }
 import ./design { Design }
 import ./levels { Level }
-import ./optimizer
+import ./optimizer { Restraint }
 import ./plant { Plant }
+import ./rejection { Rejection }
 import ./removal
 import ./steam { Tables }
 
 // The design behind a row of a table: a plant with fewer heaters or losses, at its best pressures.
 pub data Cycle { plant: Plant, best: Balance }
 
+// A state outside the tables that held a search back. It either stopped a pressure, whose level is
+// the whole plant's, or it stopped the first solve of a search that found no design.
+pub type Edge = restraint(Restraint) | no_design(Rejection)
+
+// What a search found, which is none if no design was acceptable, and where the tables held it
+// back.
+pub data Outcome { cycle: Cycle?, edges: List<Edge> }
+
 // The design with this heater and those before it, or none if no acceptable one was found.
 pub data Addition { heater: Text, cycle: Cycle? }
 
-pub data Study { without_heaters: Cycle?, additions: List<Addition> }
+// `edges` has those of each set of heaters that was tried, row by row, whether or not it was
+// chosen.
+pub data Study {
+  without_heaters: Cycle?,
+  additions: List<Addition>,
+  edges: List<(List<Text>, Edge)>,
+}
 
 // A row's design obeys the rules, with the student's own limit and the pressures that they fixed.
 pub spec fn is_fair(row: Cycle?, described: Design) -> Bool {
@@ -72,11 +87,11 @@ spec fn runs_as_written(plant: Plant, tables: Tables, smaller: Plant) -> Bool {
 
 // The best design for what's left of the plant. The search starts near the whole plant's optimized
 // pressures, or failing that, at the written ones.
-fn optimized_again(plant: Plant, tables: Tables, best: Balance, take smaller: Plant) -> Cycle? {
+fn optimized_again(plant: Plant, tables: Tables, best: Balance, smaller: Plant) -> Cycle? {
   proved require plant.is_allowed_by(plant.design(), best.pressures)
   proved require identical(smaller.design().max_wetness, plant.design().max_wetness)
   claim is_fair(result, plant.design())
-  claim if runs_as_written(plant, tables, old smaller) { result is not none }
+  claim if runs_as_written(plant, tables, smaller) { result is not none }
 
   free = still_free(plant, smaller)
   pressures = carried_over(plant, smaller, best.pressures)
@@ -90,13 +105,48 @@ fn optimized_again(plant: Plant, tables: Tables, best: Balance, take smaller: Pl
   Cycle { plant: smaller, best: optimized }
 }
 
-// The best design with only these heaters.
-fn best_with(plant: Plant, tables: Tables, best: Balance, kept: [Text]) -> Cycle? {
-  proved require plant.is_allowed_by(plant.design(), best.pressures)
-  claim is_fair(result, plant.design())
-  claim if runs_as_written(plant, tables, removal.with_only(plant, kept)) { result is not none }
+// `found` is what `optimized_again` gave for `smaller`.
+fn edges_of(
+  plant: Plant,
+  tables: Tables,
+  best: Balance,
+  smaller: Plant,
+  found: Cycle?,
+) -> List<Edge> {
+  cycle = found else {
+    _ = balance.solve(smaller, tables, carried_over(plant, smaller, best.pressures)) catch reason {
+      return if reason.is_outside_tables() { [:no_design(reason)] } else { [] }
+    }
 
-  optimized_again(plant, tables, best, removal.with_only(plant, kept))
+    panic("the search tries these pressures first")
+  }
+
+  optimizer.restraints(smaller, tables, cycle.best, still_free(plant, smaller))
+    .filter(held => held.reason.is_outside_tables())
+    .map(held => Edge.restraint(Restraint {
+      ..held,
+      level: original(plant, smaller.levels[held.level]),
+    }))
+}
+
+fn compare(plant: Plant, tables: Tables, best: Balance, smaller: Plant) -> Outcome {
+  proved require plant.is_allowed_by(plant.design(), best.pressures)
+  proved require identical(smaller.design().max_wetness, plant.design().max_wetness)
+
+  cycle = optimized_again(plant, tables, best, smaller)
+  edges = edges_of(plant, tables, best, smaller, cycle)
+  Outcome { cycle, edges }
+}
+
+// The best design with only these heaters.
+fn best_with(plant: Plant, tables: Tables, best: Balance, kept: [Text]) -> Outcome {
+  proved require plant.is_allowed_by(plant.design(), best.pressures)
+  claim is_fair(result.cycle, plant.design())
+  claim if runs_as_written(plant, tables, removal.with_only(plant, kept)) {
+    result.cycle is not none
+  }
+
+  compare(plant, tables, best, removal.with_only(plant, kept))
 }
 
 // Starting from no heaters, this adds whichever gains the most. `best` is the whole plant,
@@ -105,40 +155,44 @@ pub fn study(plant: Plant, tables: Tables, best: Balance) -> Study {
   proved require best.obeys_rules(plant) and plant.is_allowed_by(plant.design(), best.pressures)
   claim result.obeys_rules(plant.design())
 
+  bare = best_with(plant, tables, best, [])
+  var edges = bare.edges.map(edge => (List<Text>(), edge))
   var waiting = plant.bleeds.map(bleed => copy plant.heater_name(bleed))
   var added = List<Text>(), additions = List<Addition>()
   while waiting.size > 1 {
     invariant every addition in additions { is_fair(addition.cycle, plant.design()) }
 
     outcomes = waiting.map(heater => best_with(plant, tables, best, copy added + [heater]))
+    for at, outcome in outcomes {
+      for edge in outcome.edges { edges.push((copy added + [waiting[at]], edge)) }
+    }
 
     // An acceptable design's efficiency is above zero, so any of them beats having none.
-    choice = outcomes.find_max_by(cycle => cycle?.best.efficiency else 0.0)
+    choice = outcomes.find_max_by(outcome => outcome.cycle?.best.efficiency else 0.0)
       else panic("a heater is waiting")
     heater = waiting.remove(choice)
     added.push(heater)
-    additions.push(Addition { heater, cycle: outcomes[choice] })
+    additions.push(Addition { heater, cycle: outcomes[choice].cycle })
   }
 
   whole: Cycle? = Cycle { plant, best }
   prove is_fair(whole, plant.design())
   for heater in waiting { additions.push(Addition { heater, cycle: whole }) }
 
-  Study { without_heaters: best_with(plant, tables, best, []), additions }
+  Study { without_heaters: bare.cycle, additions, edges }
 }
 
-// For each loss, in the order of the plant file, the best design without just that one, or none if
-// no acceptable one was found.
-pub fn without_each_loss(plant: Plant, tables: Tables, best: Balance) -> List<Cycle?> {
+// For each loss, in the order of the plant file, the best design without just that one.
+pub fn without_each_loss(plant: Plant, tables: Tables, best: Balance) -> List<Outcome> {
   proved require plant.is_allowed_by(plant.design(), best.pressures)
-  claim every cycle in result { is_fair(cycle, plant.design()) }
+  claim every outcome in result { is_fair(outcome.cycle, plant.design()) }
   claim every at, part in plant.design().parts_with_losses() {
     if runs_as_written(plant, tables, removal.without_loss(plant, part.name)) {
-      result[at] is not none
+      result[at].cycle is not none
     }
   }
 
   plant.design().parts_with_losses().map(part => {
-    optimized_again(plant, tables, best, removal.without_loss(plant, part.name))
+    compare(plant, tables, best, removal.without_loss(plant, part.name))
   })
 }

@@ -46,7 +46,7 @@ test "a smaller plant that's rejected at the whole plant's pressures is moved un
   described = balance.solve(plant, tables, plant.described_pressures())
   smaller = removal.with_only(plant, ["h0", "h4"])
   expect balance.solve(smaller, tables, smaller.described_pressures()) fails :negative_flow(_, _)
-  expect best_with(plant, tables, described, ["h0", "h4"]) is some(found)
+  expect best_with(plant, tables, described, ["h0", "h4"]).cycle is some(found)
     and found.best.efficiency.is_near(
       best_of(trains.plant_with([:drains_back, :drains_back])).efficiency,
       1e-6,
@@ -140,7 +140,11 @@ test "a row that could only pass by moving a fixed tap is rejected" {
   var station = trains.plain([:drains_back, :open, :open, :open, :drains_back])
   for edit bleed in station.bleeds { bleed.is_fixed = true }
   plant = station.plant()
-  expect best_with(plant, tables, best_of(plant), ["h0", "h4"]) is none
+  outcome = best_with(plant, tables, best_of(plant), ["h0", "h4"])
+  expect outcome.cycle is none
+
+  // The tables aren't the reason, so no state is named.
+  expect outcome.edges.is_empty()
 }
 
 test "each figure of points lost has the model's answer without just that loss" (seed: u64) {
@@ -153,7 +157,7 @@ test "each figure of points lost has the model's answer without just that loss" 
   expect found.size == parts.size
 
   for at, part in parts {
-    cycle = found[at] else {
+    cycle = found[at].cycle else {
       expect_rejected(station.without_loss(part.name))
       continue
     }
@@ -166,7 +170,7 @@ test "each figure of points lost has the model's answer without just that loss" 
 // The efficiency without this plant's first loss, if an acceptable design is found.
 fn without_first_loss(text: Str) -> F64? {
   plant = Plant(plant_file.read(text))
-  without_each_loss(plant, tables, best_of(plant))[0]?.best.efficiency
+  without_each_loss(plant, tables, best_of(plant))[0].cycle?.best.efficiency
 }
 
 test "the pressures are optimized again without a loss" {
