@@ -65,6 +65,7 @@ test "a rejected design exits with 1, and prints no report" with scenarios {
   (before, after, reason) = each(
     ("12%", "5%", "the exhaust of lp would be 6.14% wet, and the limit is 5.00%"),
     ("440C", "750C", "outside the tables: reheater -> lp at 700 kPa and T = 750.0 C"),
+    ("480C", "700.01C", "outside the tables: boiler -> hp at 8000 kPa and T = 700.01 C"),
   )
   with_plant(textbook.replace(before, after), () => {
     expect run_command("plant sat sup")
