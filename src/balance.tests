@@ -107,6 +107,17 @@ test "a state outside the tables stops the solve, and is named" {
     .starts_with("outside the tables: lp -> condenser at 0.5 kPa and s = 7.75")
 }
 
+test "a temperature that's outside the tables is named as it's written" (digits: u16, zeros: u8) {
+  places = "{"0".repeat(Int(zeros % 5))}{digits}{each(1, 5, 9)}"
+  written = "{each("700", "1234", "-3")}.{places}"
+  expect edited("480C", "{written}C")
+    == "outside the tables: boiler -> hp at 8000 kPa and T = {written} C"
+  if not written.starts_with("-") {
+    expect edited("440C", "{written}C")
+      == "outside the tables: reheater -> lp at 700 kPa and T = {written} C"
+  }
+}
+
 test "a plant that makes no electricity is rejected" {
   expect edited("limit", "generator efficiency=0.1%\nlimit")
     == "the pumps would use all that the generator makes"

@@ -72,11 +72,13 @@ fn complaint(rows: Str) -> Text {
 }
 
 test complaint {
-  "100,50,200,0.7"                     => "2: this row is below the boiling point, so it isn't superheated"
-  "100,200,2880,7.8\n100,300,2080,8.2" => "3: T_C, h and s should be above those at 200.0 C"
-  "100,200,2880,7.8\n100,200,2881,7.9" => "3: T_C, h and s should be above those at 200.0 C"
-  "100,sat,2680,7.4"                   => "2: there's no superheated row for 100 kPa"
-  "900,sat,2770,6.6"                   => "2: there's no superheated row for 900 kPa"
+  "100,50,200,0.7"                        => "2: this row is below the boiling point, so it isn't superheated"
+  "100,200,2880,7.8\n100,300,2080,8.2"    => "3: T_C, h and s should be above those at 200.0 C"
+  "100,200,2880,7.8\n100,200,2881,7.9"    => "3: T_C, h and s should be above those at 200.0 C"
+  "100,200.04,2880,7.8\n100,300,2080,8.2" => "3: T_C, h and s should be above those at 200.04 C"
+  "150,200,2080,7.8"                      => "2: T_C, h and s should be above those at 111.7 C"
+  "100,sat,2680,7.4"                      => "2: there's no superheated row for 100 kPa"
+  "900,sat,2770,6.6"                      => "2: there's no superheated row for 900 kPa"
 }
 
 test "the hottest row's temperature is inside the tables at every pressure between the isobars" {
