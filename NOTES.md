@@ -78,6 +78,8 @@ The rest:
   boil, a pump would lower the pressure, a drain would run to a higher one, or no electricity is left.
   Feedwater that turns to steam counts as boiling, even above the critical pressure.
 - A rejection's percentages have two decimal places, or more if it takes more to show the fault.
+- A message names a temperature that I wrote with all its digits, less any trailing zeros, and at
+  least one decimal place. One that's worked out, such as a heater's outlet, has just one.
 - A pressure that the search moves has four significant digits. `--digits` then rounds every free
   pressure once, from its decimal digits, even one that the search left as it was written.
 - A free pressure that's shown within 0.2% of a rejection is reported, with the reason. So rounding

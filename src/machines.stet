@@ -24,6 +24,20 @@ fn look_up(tables: Tables, place: Place, property: Property, value: F64) -> Stat
   tables.state(place.pressure, property, value) else fail Rejection.no_state(place, property, value)
 }
 
+// The same, for a temperature from the plant file, which is named as it's written.
+fn look_up_written(tables: Tables, place: Place, temperature: F64) -> State {
+  claim if succeeds { is_found_at(tables, place, result) }
+  claim fails == (tables.state(place.pressure, :temperature, temperature) is none)
+  claim if fails :no_written_state(named, degrees) {
+    identical((named, degrees), (place, temperature))
+  } else {
+    succeeds
+  }
+
+  tables.state(place.pressure, :temperature, temperature)
+    else fail Rejection.no_written_state(place, temperature)
+}
+
 fn boiling_at(tables: Tables, place: Place) -> Saturation {
   tables.saturation.at(place.pressure) else fail Rejection.no_saturation(place)
 }
@@ -53,7 +67,7 @@ pub fn water(tables: Tables, place: Place, property: Property, value: F64) -> St
 
 pub fn boil(tables: Tables, name: Str, boiler: Boiler, outlet: Place) -> State {
   temperature = boiler.temperature else return steam.saturated(boiling_at(tables, outlet), 1.0)
-  state = look_up(tables, outlet, :temperature, temperature)
+  state = look_up_written(tables, outlet, temperature)
   if state.phase is not :superheated { fail Rejection.not_steam(name) }
   state
 }
@@ -75,7 +89,7 @@ pub fn reheat(tables: Tables, name: Str, inlet: State, temperature: F64, outlet:
     fail Rejection.reheater_cools(name, inlet.point.temperature)
   }
 
-  look_up(tables, outlet, :temperature, temperature)
+  look_up_written(tables, outlet, temperature)
 }
 
 // The condenser and an open heater both deliver water at its boiling point.

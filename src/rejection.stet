@@ -13,6 +13,7 @@ pub type Rejection =
   | no_pressure(part: Text, inlet: F64)
   | no_saturation(Place)
   | no_state(Place, property: Property, value: F64)
+  | no_written_state(Place, temperature: F64)
   | not_steam(boiler: Text)
   | reheater_cools(reheater: Text, inlet_temperature: F64)
   | pump_lowers(pump: Text, from: F64, to: F64)
@@ -24,7 +25,9 @@ pub type Rejection =
   | unbalanced(part: Text)
   | no_solution
 
-pub fn Rejection.is_outside_tables(self) -> Bool { self is :no_saturation(_) | :no_state(_, _, _) }
+pub fn Rejection.is_outside_tables(self) -> Bool {
+  self is :no_saturation(_) | :no_state(_, _, _) | :no_written_state(_, _)
+}
 
 fn Place.text(self) -> Text { "{@name} at {units.kilopascals(@pressure)} kPa" }
 
@@ -50,6 +53,8 @@ pub fn Rejection.message(self) -> Text {
       known = "{property.symbol} = {value.to_fixed(property.places)} {property.unit}"
       "outside the tables: {place.text()} and {known}"
     }
+    :no_written_state(place, temperature) =>
+      "outside the tables: {place.text()} and T = {units.written_degrees(temperature)} C"
     :not_steam(boiler) => "{boiler} is too cold to make steam at its pressure"
     :reheater_cools(reheater, inlet) =>
       "{reheater} wouldn't heat its steam, which arrives at {inlet.to_fixed(1)} C"

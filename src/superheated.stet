@@ -3,6 +3,7 @@ import ./curve { Point }
 import ./mistake
 import ./saturation { SaturationTable }
 import ./sheet
+import ./units
 
 // The saturation table says where an isobar begins. A row within this many degrees of that is taken
 // for the same point, rounded differently, and is left out.
@@ -60,7 +61,13 @@ fn read_isobar(rows: [sheet.Row], saturated: SaturationTable) -> Isobar {
     }
 
     if points.last() is some(last) and not last.is_below(point) {
-      colder = last.temperature.to_fixed(1)
+      is_row = boiling is none or points.size > 1
+      colder = if is_row {
+        units.written_degrees(last.temperature)
+      } else {
+        last.temperature.to_fixed(1)
+      }
+
       fail mistake.on_line(line, "T_C, h and s should be above those at {colder} C")
     }
 

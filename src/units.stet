@@ -17,6 +17,13 @@ pub fn PressureUnit.to_kilopascals(self, amount: F64) -> F64? {
 // A pressure is shown with all its digits, so that it can be put back in a plant file unchanged.
 pub fn kilopascals(pressure: F64) -> Text { pressure.without_exponent() }
 
+// A temperature that the student wrote is shown with all its digits, and at least one decimal
+// place.
+pub fn written_degrees(temperature: F64) -> Text {
+  digits = temperature.without_exponent()
+  if digits.has('.') { digits } else { "{digits}.0" }
+}
+
 pub fn percent(share: F64, places: u8) -> Text { (100.0 * share).to_fixed(places) }
 
 test "a pressure is the same in every unit" {
