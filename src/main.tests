@@ -171,6 +171,14 @@ test "any other number of digits, or any with --as-described, is a mistake" with
   })
 }
 
+test "--digits without its number is named as the mistake" with scenarios {
+  with_plant(textbook, () => {
+    refused = run_command("--digits plant sat sup")
+    expect refused.exit_code == 2 and refused.stdout == ""
+    expect refused.stderr.lines()[0].contains("digits")
+  })
+}
+
 // The report without the option, with a note on why nothing was rounded and the line that it adds.
 fn with_obstacle(report: Str, note: Str) -> Text {
   line = report.lines().first_where(line => line.starts_with("Overall efficiency, optimized"))
