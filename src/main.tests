@@ -179,6 +179,24 @@ test "--digits without its number is named as the mistake" with scenarios {
   })
 }
 
+test "wherever --digits stands, the mistake that's named is whichever was left out" with scenarios {
+  at = each(0..3)
+  (option, files, named) = each(
+    ("--digits", 3, "--digits"),
+    ("--digits", 2, "--digits"),
+    ("--digits 2", 2, "too few arguments"),
+    ("--digits=2", 2, "too few arguments"),
+  )
+  var words: List<Text> = ["plant", "sat", "sup"]
+  words.truncate(files)
+  words.insert(files - at, option)
+  with_plant(textbook, () => {
+    refused = run_command(words.join(" "))
+    expect refused.exit_code == 2 and refused.stdout == ""
+    expect refused.stderr.starts_with("bleed: {named}")
+  })
+}
+
 // The report without the option, with a note on why nothing was rounded and the line that it adds.
 fn with_obstacle(report: Str, note: Str) -> Text {
   line = report.lines().first_where(line => line.starts_with("Overall efficiency, optimized"))
