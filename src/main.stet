@@ -107,8 +107,27 @@ fn report_error(exit_code: u8, message: Str) -> u8 {
   io.report(exit_code, "bleed: {system.unquoted_line(message)}")
 }
 
+// Whether `--digits` is followed by something other than a number.
+fn is_missing_digits() -> Bool {
+  words = Env.args()
+  for at, word in words {
+    if word == "--" { break }
+    if word == "--digits" and words.get(at + 1)?.to_int() is none { return true }
+  }
+
+  false
+}
+
 fn main() -> u8 {
-  options = cli.read<Options>("bleed") catch e { return cli.report(e) }
+  options = cli.read<Options>("bleed") catch e {
+    // With no N, the option takes a file for it, and the files are counted before N is read.
+    if e.reason is :too_few and is_missing_digits() {
+      return cli.report(cli.invalid("bleed", "--digits needs a number after it: 1, 2 or 3"))
+    }
+
+    return cli.report(e)
+  }
+
   output = run(options) catch e {
     return match e {
       Rejection(reason) => report_error(1, "design rejected: {reason.message()}")
