@@ -4,10 +4,11 @@
 - **What's an exhaust called once its tap is gone?** It stays free to move in the table of worth, so
   the tables can hold it back. Its line names the tap that it has in the whole plant, as in "with no
   heaters, t can't go higher".
-- **Should more states be named than the two kinds that the lines cover?** A line names a state that's
-  within 0.2% of a design that was found, or that stopped the first solve where none was. So there's
-  none if that solve broke another rule, and only later trials were outside the tables. Nor is there
-  one if the search ends on a lower peak, clear of the edge, because a long step was outside them.
+- **Does rule 16 ask for more than the two kinds of line?** A line names a state that's within 0.2% of
+  a design that was found, or that stopped the first solve where none was found. So there's no line
+  if that solve broke another rule, and only later trials were outside the tables. Nor is there one
+  if a long step was outside them, and the search ended on another peak that's clear of their edge.
+  That happened to 4 of 26,000 generated plants with shortened tables, by up to 0.15 points.
 
 ## Rules that must always hold
 1. Every outlet connects to exactly one inlet.
@@ -96,7 +97,8 @@ The rest:
   exhaust that the optimizer may move stays free in every row. A missing heater's loss and its tap's
   go too, and all other losses stay.
 - The search behind a figure of points lost starts from the optimized pressures, and looks for
-  acceptable ones as the table of worth does. A cell that says "rejected" gives a reason as it does.
+  acceptable ones as the table of worth does. A cell that says "rejected" likewise only gives a
+  reason if that's a state outside the tables.
 - Within a row of worth, the lines on missing states go design by design, in the order of the heater
   that each would add. A tap's "higher" comes before its "lower".
 - A superheated row whose T_C is "sat", or within 1 K of boiling, gives way to the saturation table,
