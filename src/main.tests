@@ -2,37 +2,41 @@
 import server/scenarios { CommandResult, run_command, start_command, write_file }
 import ./audit
 import ./rounding { Obstacle }
-import ./samples
+import ./samples { TableFiles, coarse_tables, example_tables, plant_text, report_text }
 import ./trains { Station }
 
 const textbook = samples.text("reheat.plant")
-const reports = embed "../test/reports/"
-const loss_cases = embed "../test/losses/"
-const digit_cases = embed "../test/digits/"
-const other_cases = embed "../test/cases/"
 
-fn report_named(name: Str) -> Text {
-  (_, bytes) = reports.first_where(((file, _)) => file == name) else panic("no such report")
-  bytes.utf8_lossy()
-}
-
-// Runs a test's commands on a machine that has this plant and these tables.
-fn with_files(text: Str, boiling: Str, vapor: Str, scene: fn()) {
-  files: List<(Str, [u8])> = [("plant", text.bytes), ("sat", boiling.bytes), ("sup", vapor.bytes)]
+// Runs a test's commands on a machine that has these files, named plant, sat and sup.
+fn with_files(plant: Str, tables: TableFiles, scene: fn()) {
+  files: List<(Str, [u8])> = [
+    ("plant", plant.bytes),
+    ("sat", tables.saturated.bytes),
+    ("sup", tables.superheated.bytes),
+  ]
   scenarios.run(main, autostart: false, files: files, scene)
 }
 
 // The same, with the example tables.
-fn with_plant(text: Str, scene: fn()) {
-  with_files(text, samples.text("saturated.csv"), samples.text("superheated.csv"), scene)
+fn with_plant(plant: Str, scene: fn()) { with_files(plant, example_tables, scene) }
+
+// Expects the command to print just what's in this file of test/reports.
+fn expect_report(options: Str, plant: Str, tables: TableFiles, name: Str) {
+  with_files(plant, tables, () => {
+    expect run_command("{options} plant sat sup") == CommandResult { stdout: report_text(name) }
+  })
+}
+
+fn expect_rejection(options: Str, plant: Str, tables: TableFiles, reason: Str) {
+  with_files(plant, tables, () => {
+    expect run_command("{options} plant sat sup")
+      == CommandResult { exit_code: 1, stderr: "bleed: design rejected: {reason}\n" }
+  })
 }
 
 test "the textbook plant's whole report" with scenarios {
-  with_plant(textbook, () => {
-    expect run_command("--as-described plant sat sup")
-      == CommandResult { stdout: report_named("as-described.txt") }
-    expect run_command("plant sat sup") == CommandResult { stdout: report_named("reheat.txt") }
-  })
+  (options, name) = each(("--as-described", "reheat-as-described"), ("", "reheat"))
+  expect_report(options, textbook, example_tables, name)
 }
 
 test "any station's printed report obeys the rules, and its pressures can be put back" (seed: u64)
@@ -67,10 +71,7 @@ test "a rejected design exits with 1, and prints no report" with scenarios {
     ("440C", "750C", "outside the tables: reheater -> lp at 700 kPa and T = 750.0 C"),
     ("480C", "700.01C", "outside the tables: boiler -> hp at 8000 kPa and T = 700.01 C"),
   )
-  with_plant(textbook.replace(before, after), () => {
-    expect run_command("plant sat sup")
-      == CommandResult { exit_code: 1, stderr: "bleed: design rejected: {reason}\n" }
-  })
+  expect_rejection("", textbook.replace(before, after), example_tables, reason)
 }
 
 test "a mistake in a file exits with 2, and says where it is" with scenarios {
@@ -98,26 +99,16 @@ test "a reader that goes away ends the tool with 141" with scenarios {
   })
 }
 
-fn loss_case(name: Str) -> Text {
-  (_, bytes) = loss_cases.first_where(((file, _)) => file == name) else panic("no such case")
-  bytes.utf8_lossy()
-}
-
-// The owner's cases of losses come with coarser tables of their own.
-fn expect_case(options: Str, name: Str, expected: CommandResult) {
-  scenarios.run(main, autostart: false, files: loss_cases, () => {
-    expect run_command("{options}{name}.plant saturated.csv superheated.csv") == expected
-  })
-}
+const coarse_from_200 = coarse_tables.isobars_where(pressure => pressure >= 200.0)
 
 test "the owner's plants with losses have the owner's reports" with scenarios {
-  (options, name) = each(
-    ("--as-described ", "reheat"),
-    ("--as-described ", "zero"),
-    ("", "no-heaters"),
-    ("", "pumped-drain"),
+  (options, plant, name) = each(
+    ("--as-described", "reheat-with-losses", "reheat-with-losses-as-described"),
+    ("--as-described", "zero-losses", "zero-losses-as-described"),
+    ("", "no-heaters", "no-heaters"),
+    ("", "pumped-drain-with-losses", "pumped-drain-with-losses"),
   )
-  expect_case(options, name, CommandResult { stdout: loss_case("{name}.txt") })
+  expect_report(options, plant_text(plant), coarse_from_200, name)
 }
 
 test "the owner's faulty losses are rejected" with scenarios {
@@ -126,46 +117,40 @@ test "the owner's faulty losses are rejected" with scenarios {
       "tap-at-inlet",
       "pressures must fall strictly along the turbine, but lp-tap at 617.4 kPa follows lp inlet after losses at 617.4 kPa",
     ),
-    ("uphill", "h2.drain -> h1.drains can't drain from 494 up to 500 kPa"),
-    ("none-left", "the loss in lp-tap would leave no pressure, from the 300 kPa going in"),
+    ("uphill-drain", "h2.drain -> h1.drains can't drain from 494 up to 500 kPa"),
+    ("no-pressure-left", "the loss in lp-tap would leave no pressure, from the 300 kPa going in"),
   )
-  expected = CommandResult { exit_code: 1, stderr: "bleed: design rejected: {reason}\n" }
-  expect_case(each("", "--as-described "), name, expected)
+  expect_rejection(each("", "--as-described"), plant_text(name), coarse_from_200, reason)
 }
 
 test "a loss of 100% is a mistake in the file" with scenarios {
   message = "loss should be from 0% to below 100%, or a pressure of zero or more, such as 0.5bar"
-  expected = CommandResult { exit_code: 2, stderr: "bleed: whole-share.plant:4: {message}\n" }
-  expect_case("", "whole-share", expected)
+  with_files(plant_text("total-loss"), coarse_from_200, () => {
+    expect run_command("plant sat sup")
+      == CommandResult { exit_code: 2, stderr: "bleed: plant:4: {message}\n" }
+  })
 }
 
 test "losses of zero leave the optimized report as it was" with scenarios {
-  with_plant(loss_case("zero.plant"), () => {
-    expect run_command("plant sat sup") == CommandResult { stdout: report_named("reheat.txt") }
-  })
+  expect_report("", plant_text("zero-losses"), example_tables, "reheat")
 }
 
 test "the owner's plants have the owner's reports with round pressures" with scenarios {
-  (digits, name) = each(
-    (2, "reheat"),
-    (1, "losses"),
-    (2, "exhaust-tap"),
-    (3, "one-heater"),
-    (1, "all-fixed"),
-    (2, "no-heaters"),
+  (digits, plant, name) = each(
+    (2, textbook, "reheat-2-digits"),
+    (1, plant_text("reheat-with-losses"), "reheat-with-losses-1-digit"),
+    (2, plant_text("free-exhaust"), "free-exhaust-2-digits"),
+    (3, plant_text("one-heater"), "one-heater-3-digits"),
+    (1, plant_text("all-fixed"), "all-fixed-1-digit"),
+    (2, plant_text("no-heaters"), "no-heaters"),
   )
-  (_, expected) =
-    digit_cases.first_where(((file, _)) => file == "{name}.txt") else panic("no such case")
-  scenarios.run(main, autostart: false, files: digit_cases, () => {
-    expect run_command("--digits {digits} {name}.plant saturated.csv superheated.csv")
-      == CommandResult { stdout: expected.utf8_lossy() }
-  })
+  expect_report("--digits {digits}", plant, coarse_tables, name)
 }
 
 test "any other number of digits, or any with --as-described, is a mistake" with scenarios {
   options = each("4", "0", "-1", "2.5", "two", "2 --as-described")
-  scenarios.run(main, autostart: false, files: digit_cases, () => {
-    refused = run_command("--digits {options} reheat.plant saturated.csv superheated.csv")
+  with_files(textbook, coarse_tables, () => {
+    refused = run_command("--digits {options} plant sat sup")
     expect refused.exit_code == 2 and refused.stdout == ""
     expect refused.stderr.lines()[0].contains("digits")
   })
@@ -285,68 +270,37 @@ test "any station's report with --digits is the one that rounding by hand gives"
   })
 }
 
-fn other_case(name: Str) -> Text {
-  (_, bytes) = other_cases.first_where(((file, _)) => file == name) else panic("no such case")
-  bytes.utf8_lossy()
-}
-
 test "a saturation table that runs on to the critical point doesn't dry the exhaust"
     with scenarios {
-  boiling = samples.text("saturated.csv") + samples.near_critical_rows
-  text = other_case("near-critical.plant")
-  with_files(text, boiling, samples.text("superheated.csv"), () => {
-    expect run_command("plant sat sup") == CommandResult { stdout: other_case("near-critical.txt") }
+  tables = TableFiles {
+    ..example_tables,
+    saturated: example_tables.saturated + samples.near_critical_rows,
+  }
 
-    write_file("plant", text.replace("19%", "18%"))
-    reason = "the exhaust of t would be 18.11% wet, and the limit is 18.00%"
-    expect run_command("plant sat sup")
-      == CommandResult { exit_code: 1, stderr: "bleed: design rejected: {reason}\n" }
-  })
+  plant = plant_text("near-critical")
+  expect_report("", plant, tables, "near-critical")
+
+  reason = "the exhaust of t would be 18.11% wet, and the limit is 18.00%"
+  expect_rejection("", plant.replace("19%", "18%"), tables, reason)
 }
 
 test "steam between isobars that are far apart is as it's found by hand" with scenarios {
-  vapor = samples.isobars_where(pressure => not (10_000.0 < pressure < 16_500.0))
-  with_files(other_case("wide-gap.plant"), samples.text("saturated.csv"), vapor, () => {
-    expect run_command("--as-described plant sat sup")
-      == CommandResult { stdout: other_case("wide-gap.txt") }
-  })
+  tables = example_tables.isobars_where(pressure => not (10_000.0 < pressure < 16_500.0))
+  expect_report("--as-described", plant_text("wide-gap"), tables, "wide-gap-as-described")
 }
 
 test "a plant that runs as it's written without a loss has a figure of points lost" with scenarios {
-  with_plant(other_case("runs-as-written.plant"), () => {
-    expect run_command("plant sat sup")
-      == CommandResult { stdout: other_case("runs-as-written.txt") }
-  })
+  expect_report("", plant_text("runs-as-written"), example_tables, "runs-as-written")
 }
 
 test "the states that hold the table of worth back are named under it" with scenarios {
-  vapor = samples.isobars_where(pressure => pressure >= 1000.0)
-  with_files(other_case("short-tables.plant"), samples.text("saturated.csv"), vapor, () => {
-    expect run_command("plant sat sup") == CommandResult { stdout: other_case("short-tables.txt") }
-  })
+  tables = example_tables.isobars_where(pressure => pressure >= 1000.0)
+  expect_report("", plant_text("short-tables"), tables, "short-tables")
 }
 
 test "the state that leaves a loss with no figure is named under the losses" with scenarios {
-  (boiling, vapor) = (loss_case("saturated.csv"), other_case("short-isobar.csv"))
-  with_files(other_case("short-isobar.plant"), boiling, vapor, () => {
-    expect run_command("plant sat sup") == CommandResult { stdout: other_case("short-isobar.txt") }
-  })
-}
-
-// The example superheated table, with nothing above 425 C on the first isobar above this pressure.
-fn with_short_isobar(above: F64) -> Text {
-  all = samples.text("superheated.csv")
-  short = all.lines().filter_map(line => line.cut(',').0.to_float()).first_where(it => it > above)
-  kept = all.lines().filter(line => {
-    cells = line.split(',').filter_map(cell => cell.to_float())
-    not (cells is [pressure, temperature, ..] and pressure == short and temperature > 425.0)
-  })
-
-  kept.join("\n")
-}
-
-fn tables_with(vapor: Str) -> Tables {
-  Tables { ..samples.tables, superheated: superheated.read(vapor, samples.tables.saturation) }
+  tables = coarse_tables.with_short_isobar(2000.0, 550.0)
+  expect_report("", plant_text("short-isobar"), tables, "short-isobar")
 }
 
 // The full report, or none if the design is rejected.
@@ -372,7 +326,7 @@ test "a table of worth that would change with fuller tables names a state" {
   set_time_limit(120s)
   var held_back = 0
   for lowest in [200.0, 500.0, 1000.0] {
-    short = tables_with(samples.isobars_where(pressure => pressure >= lowest))
+    short = example_tables.isobars_where(pressure => pressure >= lowest).read()
     for seed in 0..1000 {
       if check_held_back(trains.draw(u64(seed), 2), short, "What each", 2) { held_back += 1 }
     }
@@ -387,7 +341,7 @@ test "so do points lost that would" {
   for seed in 0..1000 {
     station = trains.draw_with_losses(u64(seed), 1)
     if station.stages[0].reheat_loss is :nothing { continue }
-    short = tables_with(with_short_isobar(station.stages[0].exhaust))
+    short = example_tables.with_short_isobar(station.stages[0].exhaust, 425.0).read()
     if check_held_back(station, short, "Pressure losses", 3) { held_back += 1 }
   }
 
@@ -402,11 +356,14 @@ fn notes_under(title: Str, report: Str) -> List<Text> {
 
 test "each table has the first line for each tap and direction, row by row, rounded or not"
     with scenarios {
-  (boiling, _) = samples.text("saturated.csv").cut_text("\n1800,")
-  vapor = samples.isobars_where(pressure => pressure >= 1000.0)
+  tables = TableFiles {
+    ..example_tables.isobars_where(pressure => pressure >= 1000.0),
+    saturated: example_tables.saturated.cut_text("\n1800,").0,
+  }
+
   too_high = "t3 can't go higher: outside the saturation table: h3.drain -> h2.drains at 1603 kPa"
   too_low = "at 998 kPa and s = 6.7264 kJ/kg.K"
-  with_files(other_case("three-heaters.plant"), boiling, vapor, () => {
+  with_files(plant_text("three-heaters"), tables, () => {
     report = run_command("{each("", "--digits 2 ")}plant sat sup").stdout
     expect notes_under("Pressure losses", report) == [
       "without the loss in h2, {too_high}",
@@ -423,8 +380,7 @@ test "each table has the first line for each tap and direction, row by row, roun
 
 test "an exhaust that's held back once its tap is gone still goes by the tap's name"
     with scenarios {
-  vapor = with_short_isobar(3000.0)
-  with_files(other_case("exhaust-tap.plant"), samples.text("saturated.csv"), vapor, () => {
+  with_files(plant_text("exhaust-tap"), example_tables.with_short_isobar(3000.0, 425.0), () => {
     expect notes_under("What each", run_command("plant sat sup").stdout) == [
       "with no heaters, t can't go higher: outside the tables: r -> lp at 3006 kPa and T = 550.0 C",
     ]

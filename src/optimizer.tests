@@ -2,7 +2,6 @@ import random
 import ./model
 import ./plant_file
 import ./samples { tables }
-import ./superheated
 import ./trains { Cylinder, Extraction, Heater, Station }
 
 fn best_of(plant: Plant) -> Balance {
@@ -88,10 +87,7 @@ test "a pressure that's held back by a rule says which" {
 }
 
 test "a search that runs into the edge of the tables stops there, and names the state" {
-  rows = samples.text("superheated.csv")
-    .lines()
-    .filter(line => not (line.cut(',').0.to_int() is some(pressure) and pressure < 200))
-  short = Tables { ..tables, superheated: superheated.read(rows.join("\n"), tables.saturation) }
+  short = samples.example_tables.isobars_where(pressure => pressure >= 200.0).read()
   plant = example("reheat")
   best = optimize(
     plant,

@@ -1,4 +1,4 @@
-// The files in examples/, for other tests to use.
+// The files in examples/ and test/, for other tests to use.
 import ./curve { Point }
 import ./if97
 import ./saturation
@@ -6,19 +6,62 @@ import ./sheet
 import ./steam { Tables }
 import ./superheated
 
-const files = embed "../examples/"
+const example_files = embed "../examples/"
+const test_files = embed "../test/"
 
-pub fn text(name: Str) -> Text {
-  (_, bytes) = files.first_where(((file, _)) => file == name) else panic("no such example")
+fn find(files: [(Str, [u8])], path: Str) -> Text {
+  (_, bytes) = files.first_where(((file, _)) => file == path) else panic("no such file")
   bytes.utf8_lossy()
 }
 
-// The superheated table, with only the isobars whose pressures pass this test.
-pub fn isobars_where(is_kept: fn(F64) -> Bool) -> Text {
-  rows = text("superheated.csv")
-  rows.lines()
-    .filter(line => not (line.cut(',').0.to_float() is some(pressure) and not is_kept(pressure)))
-    .join("\n")
+// A file in examples/.
+pub fn text(name: Str) -> Text { find(example_files, name) }
+
+pub fn plant_text(name: Str) -> Text { find(test_files, "plants/{name}.plant") }
+
+pub fn table_text(name: Str) -> Text { find(test_files, "tables/{name}.csv") }
+
+pub fn report_text(name: Str) -> Text { find(test_files, "reports/{name}.txt") }
+
+// The text of the two tables.
+pub data TableFiles { saturated: Text, superheated: Text }
+
+pub const example_tables = TableFiles {
+  saturated: text("saturated.csv"),
+  superheated: text("superheated.csv"),
+}
+
+pub const coarse_tables = TableFiles {
+  saturated: table_text("coarse-saturated"),
+  superheated: table_text("coarse-superheated"),
+}
+
+// Keeps only the superheated rows whose pressure and temperature pass this test.
+fn TableFiles.rows_where(self, is_kept: fn(F64, F64) -> Bool) -> TableFiles {
+  kept = @superheated.lines().filter(line => {
+    [pressure, temperature, ..] =
+      line.split(',').filter_map(cell => cell.to_float()) else return true
+    is_kept(pressure, temperature)
+  })
+
+  TableFiles { ..self, superheated: kept.join("\n") }
+}
+
+// Keeps only the isobars whose pressures pass this test.
+pub fn TableFiles.isobars_where(self, is_kept: fn(F64) -> Bool) -> TableFiles {
+  @rows_where((pressure, _) => is_kept(pressure))
+}
+
+// Leaves nothing hotter than `hottest` on the first isobar above this pressure.
+pub fn TableFiles.with_short_isobar(self, above: F64, hottest: F64) -> TableFiles {
+  pressures = @superheated.lines().filter_map(line => line.cut(',').0.to_float())
+  short = pressures.first_where(pressure => pressure > above)
+  @rows_where((pressure, temperature) => pressure != short or temperature <= hottest)
+}
+
+pub fn TableFiles.read(self) -> Tables {
+  boiling = saturation.read(@saturated)
+  Tables { saturation: boiling, superheated: superheated.read(@superheated, boiling) }
 }
 
 // A textbook's rows, which take the saturation table on to the critical point.
@@ -28,15 +71,7 @@ pub const near_critical_rows = """
   22000,373.71,0.002703,2011.1,2172.6,4.2942,4.5439
   """
 
-fn read_tables() -> Tables {
-  saturated = saturation.read(text("saturated.csv"))
-  Tables {
-    saturation: saturated,
-    superheated: superheated.read(text("superheated.csv"), saturated),
-  }
-}
-
-pub const tables: Tables = read_tables() catch _ { panic("the example tables are valid") }
+pub const tables: Tables = example_tables.read() catch _ { panic("the example tables are valid") }
 
 fn is_rounded(row: sheet.Row, enthalpy: Str, entropy: Str, exact: Point) -> Bool {
   row.text(enthalpy) == exact.enthalpy.to_fixed(2)

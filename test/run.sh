@@ -7,7 +7,7 @@ examples=$here/../examples
 bleed() { "$PROGRAM" "$@" "$examples/saturated.csv" "$examples/superheated.csv"; }
 
 bleed --as-described "$examples/reheat.plant" > out
-diff "$here/reports/as-described.txt" out
+diff "$here/reports/reheat-as-described.txt" out
 
 for plant in station station-with-losses; do
   bleed "$examples/$plant.plant" > out
