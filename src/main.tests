@@ -386,3 +386,44 @@ test "an exhaust that's held back once its tap is gone still goes by the tap's n
     ]
   })
 }
+
+test "the whole report of a plant whose exhaust is held back has that line under the table of worth"
+    with scenarios {
+  isobars = [10.0, 50.0, 100.0, 200.0, 500.0, 1e3, 2e3, 3e3, 4e3, 8e3, 12e3, 15e3]
+  tables = TableFiles { ..example_tables, saturated: coarse_tables.saturated }
+    .isobars_where(pressure => isobars.has(pressure))
+    .with_short_isobar(3000.0, 425.0)
+  expect_report("", plant_text("exhaust-tap"), tables, "exhaust-tap")
+}
+
+test "pressures that can't be rounded leave the unrounded report, with a note" with scenarios {
+  name = each("rounds-onto-exhaust", "rounds-to-worse")
+  expect_report("--digits 1", plant_text(name), coarse_tables, "{name}-1-digit")
+}
+
+test "tables in bar and MPa solve a plant whose drain is pumped to an open heater" with scenarios {
+  tables = TableFiles {
+    saturated: samples.table_text("bar-saturated"),
+    superheated: samples.table_text("megapascal-superheated"),
+  }
+
+  expect_report("", plant_text("drain-into-open-heater"), tables, "drain-into-open-heater")
+}
+
+test "a rejection has all the digits of a written temperature, and rounds what's worked out"
+    with scenarios {
+  (before, after, reason) = each(
+    ("=4K", "=90K", "negative bleed: t2 -> h2.steam would carry -2.36% of the boiler's flow"),
+    ("=440C", "=650.250C", "outside the tables: r -> lp at 1000 kPa and T = 650.25 C"),
+    ("=4K", "=190.123K", "outside the tables: h2 -> b at 8000 kPa and T = 22.3 C"),
+  )
+  expect_rejection("", plant_text("two-heaters").replace(before, after), coarse_tables, reason)
+}
+
+test "an outlet with two pipes is a mistake on its part's line" with scenarios {
+  message = "plant:11: outlet h2.drain should connect to one inlet, and not 2"
+  with_files(plant_text("two-heaters") + "h2.drain -> c.drains\n", coarse_tables, () => {
+    expect run_command("plant sat sup")
+      == CommandResult { exit_code: 2, stderr: "bleed: {message}\n" }
+  })
+}
