@@ -4,18 +4,15 @@
 import cli
 import io
 import system
-import ./balance { Balance }
+import ./analysis
 import ./mistake { Mistake }
-import ./optimizer
 import ./plant { Plant }
 import ./plant_file
 import ./rejection { Rejection }
-import ./report
 import ./rounding { Digits }
 import ./saturation
 import ./steam { Tables }
 import ./superheated
-import ./worth
 
 // Balances a steam power cycle, and finds the bleed pressures that get the most from the fuel.
 data Options {
@@ -41,66 +38,12 @@ fn load<T: Owned>(file: cli.File, parse: fn(Str) -> T fails Mistake) -> T {
   }
 }
 
-fn described_report(plant: Plant, described: Balance) -> List<Text?> {
-  proved require described.obeys_rules(plant)
-  proved require plant.is_as_described(described.pressures)
-
-  [
-    report.states("as described", plant, described),
-    report.losses(plant, described, none),
-    report.energy(described),
-    report.efficiency("as described", described),
-  ]
-}
-
-fn optimized_report(
-  plant: Plant,
-  tables: Tables,
-  described: Balance,
-  digits: Digits?,
-) -> List<Text?> {
-  proved require described.obeys_rules(plant)
-  proved require plant.is_as_described(described.pressures)
-
-  free = plant.free_levels()
-  best = optimizer.optimize(plant, tables, described, free)
-  var shown = copy best, not_rounded = "", before_rounding = ""
-  if digits is some(count) {
-    before_rounding = report.efficiency("before rounding", best)
-    shown = rounding.round(plant, tables, described, best, count) catch obstacle {
-      not_rounded = report.obstacle_line(count, obstacle)
-      best
-    }
-  }
-
-  // Points lost and the table of worth compare unrounded designs, so they go by `best`.
-  [
-    report.pressures(plant, described, shown, optimizer.restraints(plant, tables, shown, free))
-      + not_rounded,
-    report.states("optimized", plant, shown),
-    report.losses(plant, shown, (best.efficiency, worth.without_each_loss(plant, tables, best))),
-    report.energy(shown),
-    report.efficiency("as described", described)
-      + report.efficiency("optimized", shown)
-      + before_rounding,
-    report.heater_worth(plant, worth.study(plant, tables, best)),
-  ]
-}
-
 fn run(options: Options) -> Text {
   plant = load(options.plant, text => Plant(plant_file.read(text)))
   boiling = load(options.saturated, text => saturation.read(text))
   vapor = load(options.superheated, text => superheated.read(text, boiling))
   tables = Tables { saturation: boiling, superheated: vapor }
-
-  described = balance.solve(plant, tables, plant.described_pressures())
-  sections = if options.as_described or plant.bleeds.is_empty() {
-    described_report(plant, described)
-  } else {
-    optimized_report(plant, tables, described, options.digits)
-  }
-
-  sections.filter_map(section => section).join("\n")
+  analysis.report_on(plant, tables, options.as_described, options.digits)
 }
 
 fn report_error(exit_code: u8, message: Str) -> u8 {

@@ -1,6 +1,7 @@
 // These tests run the real main on a simulated machine.
 import server/scenarios { CommandResult, run_command, start_command, write_file }
 import ./audit
+import ./balance
 import ./rounding { Obstacle }
 import ./samples { TableFiles, coarse_tables, example_tables, plant_text, report_text }
 import ./trains { Station }
@@ -303,19 +304,13 @@ test "the state that leaves a loss with no figure is named under the losses" wit
   expect_report("", plant_text("short-isobar"), tables, "short-isobar")
 }
 
-// The full report, or none if the design is rejected.
-fn report_with(plant: Plant, tables: Tables) -> Text? {
-  described = balance.solve(plant, tables, plant.described_pressures()) catch _ { return none }
-  optimized_report(plant, tables, described, none).filter_map(section => section).join("\n")
-}
-
 // Returns whether the whole plant isn't held back by these tables, and yet a column of this section
 // would change with all the example's rows. The section then has to name a state.
 fn check_held_back(station: Station, short: Tables, title: Str, column: Int) -> Bool {
   if station.bleeds.is_empty() { return false }
-  report = report_with(station.plant(), short) else return false
+  report = analysis.report_on(station.plant(), short) catch _ { return false }
   if audit.section_of(report, "Bleed pressures").contains("outside the") { return false }
-  fuller = report_with(station.plant(), samples.tables) else panic("it has every row")
+  fuller = analysis.report_on(station.plant(), samples.tables)
   if audit.has_same_figures(report, fuller, title, column) { return false }
   expect audit.section_of(report, title).contains("outside the tables: ")
   true
