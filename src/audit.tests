@@ -1,5 +1,7 @@
 // Checks the rules in NOTES.md against a printed report and the plant file alone, as a student
 // could. The proofs stop at the values that the report is made from.
+import server/scenarios { run_command, write_file }
+import ./main { with_plant }
 import ./model
 import ./trains { Drop, Station }
 
@@ -245,4 +247,30 @@ pub fn check_comparison(report: Str, before: Str, after: Str) {
       expect (number(row[column]), number(row[column + 1]) / 100.0) == (tap.pressure, tap.flow)
     }
   }
+}
+
+test "any station's printed report obeys the rules, and its pressures can be put back" (seed: u64)
+    with scenarios {
+  set_time_limit(120s)
+  station = trains.draw_either(seed, 3)
+  with_plant(station.text(), () => {
+    before = run_command("--as-described plant sat sup")
+    full = run_command("plant sat sup")
+    if before.exit_code != 0 {
+      expect before.exit_code == 1 and before.stdout == "" and full == before
+      return
+    }
+
+    check_design(station, before.stdout, "as described")
+    if station.bleeds.is_empty() {
+      expect full == before
+      return
+    }
+
+    optimized = optimized_station(station, full.stdout)
+    check_design(optimized, full.stdout, "optimized")
+    write_file("plant", optimized.text())
+    after = run_command("--as-described plant sat sup")
+    check_comparison(full.stdout, before.stdout, after.stdout)
+  })
 }

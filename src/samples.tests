@@ -23,6 +23,8 @@ pub fn table_text(name: Str) -> Text { find(test_files, "tables/{name}.csv") }
 
 pub fn report_text(name: Str) -> Text { find(test_files, "reports/{name}.txt") }
 
+pub const textbook = text("reheat.plant")
+
 // The text of the two tables.
 pub data TableFiles { saturated: Text, superheated: Text }
 
@@ -35,6 +37,8 @@ pub const coarse_tables = TableFiles {
   saturated: table_text("coarse-saturated"),
   superheated: table_text("coarse-superheated"),
 }
+
+pub const coarse_from_200 = coarse_tables.isobars_where(pressure => pressure >= 200.0)
 
 // Keeps only the superheated rows whose pressure and temperature pass this test.
 fn TableFiles.rows_where(self, is_kept: fn(F64, F64) -> Bool) -> TableFiles {
