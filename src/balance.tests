@@ -1,15 +1,10 @@
-import ./plant_file
+import ./helpers { as_described, example, plant_of }
 import ./samples
 import ./trains
 
-fn balance_of(text: Str) -> Balance {
-  plant = Plant(plant_file.read(text))
-  solve(plant, samples.tables, plant.described_pressures())
-}
-
 // The efficiency as a percentage, or why there's none.
 fn outcome(text: Str) -> Text {
-  balance = balance_of(text) catch Rejection(e) { return e.message() }
+  balance = as_described(plant_of(text)) catch Rejection(e) { return e.message() }
   (100.0 * balance.efficiency).to_fixed(1)
 }
 
@@ -53,29 +48,26 @@ test "worked examples from textbooks have the efficiencies that are printed ther
   expect outcome(reheat) == "40.3"
   expect outcome(reheat.replace("100%", "85%")) == "35.1"
   expect outcome(one_open_heater) == "36.9"
-  expect outcome(samples.text("reheat.plant")) == "43.1"
+  expect outcome(samples.textbook) == "43.1"
 }
 
 // Worked by hand from the bleeds in solver.tests, 0.1727 and 0.1313.
 test "a drain that's pumped forward has the efficiency that its heats give" {
   heat_in = (3583.3 - 1089.8) + (1.0 - 0.1727) * (3674.9 - 3154.0)
   heat_out = (1.0 - 0.1727 - 0.1313) * (2335.6 - 191.8)
-  balance = balance_of(samples.text("pumped-drain.plant").replace("ttd=0K", "ttd=2.9K"))
+  balance = as_described(plant_of(samples.text("pumped-drain.plant").replace("ttd=0K", "ttd=2.9K")))
   expect balance.efficiency.is_near(1.0 - heat_out / heat_in, 0.0002)
 }
 
 test "the boiler's losses add to the fuel, and the generator's come off the turbine's work" {
-  ideal = balance_of(rankine).energy
-  lossy = balance_of(
-    "{rankine.replace("saturated", "saturated efficiency=80%")}\ngenerator efficiency=90%"
-  )
+  ideal = as_described(plant_of(rankine)).energy
+  boiler = rankine.replace("saturated", "saturated efficiency=80%")
+  lossy = as_described(plant_of("{boiler}\ngenerator efficiency=90%"))
   expect lossy.efficiency.is_near(0.8 * (0.9 * ideal.turbine - ideal.pumps) / ideal.heat_in, 1e-12)
 }
 
 // What becomes of the textbook plant after this edit.
-fn edited(before: Str, after: Str) -> Text {
-  outcome(samples.text("reheat.plant").replace(before, after))
-}
+fn edited(before: Str, after: Str) -> Text { outcome(samples.textbook.replace(before, after)) }
 
 test "pressures that don't fall strictly are rejected" {
   start = "pressures must fall strictly along the turbine, but"
@@ -148,7 +140,7 @@ test "however poor its pumps, a station that's accepted has only water in its fe
     }
 
     plant = station.plant()
-    solved = solve(plant, samples.tables, plant.described_pressures()) catch _ { continue }
+    solved = as_described(plant) catch _ { continue }
     for unit in plant.units {
       if unit.kind is :boiler(_) | :stage(_) | :reheater(_) { continue }
       for link in unit.side_outlets + [unit.outlet] {
@@ -165,7 +157,7 @@ test "however poor its pumps, a station that's accepted has only water in its fe
 }
 
 test "a drain can't run to a higher pressure" {
-  crossed = samples.text("reheat.plant")
+  crossed = samples.textbook
     .replace("pump2 -> heater", "pump2 -> first -> heater")
     .replace("heater.drain", "first.drain -> deaerator.drains\nheater.drain -> first.drains #")
     .replace(
@@ -179,8 +171,8 @@ test "a drain can't run to a higher pressure" {
 }
 
 test "the balance check notices a wrong flow or state" {
-  plant = Plant(plant_file.read(samples.text("reheat.plant")))
-  right = solve(plant, samples.tables, plant.described_pressures()).streams
+  plant = example("reheat")
+  right = as_described(plant).streams
   var leaking = copy right, heated = copy right
   leaking.flows[each(0..plant.links.size)] += 1e-6
   heated.states[plant.bleeds[0].link].point.enthalpy += 0.001
@@ -189,18 +181,21 @@ test "the balance check notices a wrong flow or state" {
 }
 
 test "a stage expands its steam from the throttled state" {
-  valves = balance_of(reheat.replace("stage hp", "stage hp loss=50%")).streams.states
+  valves = as_described(plant_of(reheat.replace("stage hp", "stage hp loss=50%"))).streams.states
   expect valves[0].pressure == 8000.0
 
   // The same steam, if a boiler had made it at the lower pressure.
   admitted = samples.tables.state(4000.0, :enthalpy, valves[0].point.enthalpy)
     else panic("it's in the tables")
   boiled = reheat.replace("8MPa temperature=480C", "4MPa temperature={admitted.point.temperature}C")
-  expect valves[1].point.enthalpy.is_near(balance_of(boiled).streams.states[1].point.enthalpy, 1e-6)
+  expect valves[1].point.enthalpy.is_near(
+    as_described(plant_of(boiled)).streams.states[1].point.enthalpy,
+    1e-6,
+  )
 }
 
 test "steam leaves a reheater at the lower pressure and the written temperature" {
-  reheated = balance_of(reheat.replace("440C", "440C loss=1bar")).streams.states[2]
+  reheated = as_described(plant_of(reheat.replace("440C", "440C loss=1bar"))).streams.states[2]
   expect (reheated.pressure, reheated.point.temperature) == (600.0, 440.0)
 }
 
@@ -243,8 +238,8 @@ test "a loss that's huge or tiny is solved or rejected like any other" {
 }
 
 test "the check of the pressures notices a wrong one" {
-  plant = Plant(plant_file.read(samples.text("reheat.plant").replace("C\n", "C loss=5%\n")))
-  var states = copy solve(plant, samples.tables, plant.described_pressures()).streams.states
+  plant = plant_of(samples.textbook.replace("C\n", "C loss=5%\n"))
+  var states = copy as_described(plant).streams.states
   expect pressure_rules.are_kept(plant, states)
 
   states[each(0..states.size)].pressure *= each(0.999, 1.001)

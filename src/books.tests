@@ -3,9 +3,8 @@
 import random { Rng }
 import ./curve { Point }
 import ./if97
-import ./saturation
+import ./samples { TableFiles }
 import ./steam { Tables }
-import ./superheated
 
 pub data BoilingRow { pressure: F64, liquid: Point, vapor: Point, volume: F64 }
 
@@ -93,8 +92,7 @@ pub fn Book.tables(self) -> Tables {
     if column.has_sat_row { vapor.add("{column.pressure},Sat.,0,0\n") }
   }
 
-  boiling = saturation.read(saturated)
-  Tables { saturation: boiling, superheated: superheated.read(vapor, boiling) }
+  TableFiles { saturated, superheated: vapor }.read()
 }
 
 // Rows that are so close together that interpolation hardly matters.

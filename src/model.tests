@@ -3,6 +3,7 @@
 import ./balance { Balance }
 import ./books
 import ./curve { Point }
+import ./helpers { as_described }
 import ./if97
 import ./plant { Plant }
 import ./rejection { Rejection }
@@ -261,7 +262,7 @@ pub fn expect_agreement(station: Station, plant: Plant, solved: Balance, toleran
 
 test "any train of heaters has the model's bleeds and efficiency" (train: Train) {
   plant = trains.plant_with(train)
-  solved = balance.solve(plant, samples.tables, plant.described_pressures())
+  solved = as_described(plant)
   tolerance = Tolerance { ..usual, bleed: 0.0003, efficiency: 0.0001 }
   expect_agreement(trains.plain(train), plant, solved, tolerance)
 }
@@ -270,7 +271,7 @@ test "any train of heaters has the model's bleeds and efficiency" (train: Train)
 // whether it was accepted.
 fn compare(station: Station, tables: Tables, tolerance: Tolerance) -> Bool {
   plant = station.plant()
-  solved = balance.solve(plant, tables, plant.described_pressures()) catch Rejection(reason) {
+  solved = as_described(plant, tables) catch Rejection(reason) {
     answer = by_hand(station)
     limit = station.max_wetness / 100.0
     expect match reason {

@@ -1,24 +1,15 @@
 import random
+import ./helpers { as_described, best_of, example, plant_of }
 import ./model
-import ./plant_file
 import ./samples { tables }
 import ./trains { Cylinder, Extraction, Heater, Station }
 
-fn best_of(plant: Plant) -> Balance {
-  described = balance.solve(plant, tables, plant.described_pressures())
-  optimize(plant, tables, described, plant.free_levels())
-}
-
-fn edited(name: Str, before: Str, after: Str) -> Plant {
-  Plant(plant_file.read(samples.text("{name}.plant").replace(before, after)))
-}
-
-fn example(name: Str) -> Plant { Plant(plant_file.read(samples.text("{name}.plant"))) }
+fn edited(before: Str, after: Str) -> Plant { plant_of(samples.textbook.replace(before, after)) }
 
 // A higher reheat pressure would be more efficient, but would make the last exhaust wetter.
 fn held_by_wetness() -> Plant {
   text = samples.text("pumped-drain.plant").replace("=4MPa", "=2MPa").replace("12%", "8%")
-  Plant(plant_file.read(text))
+  plant_of(text)
 }
 
 // The best efficiency of a plant with two free pressures, from trying every pair on a grid.
@@ -65,12 +56,12 @@ test "open heaters end up about evenly spaced in temperature" {
 }
 
 test "a poor first guess ends at the same pressures as a good one" {
-  poor = edited("reheat", "=2MPa", each("=5MPa", "=701kPa"))
+  poor = edited("=2MPa", each("=5MPa", "=701kPa"))
   expect best_of(poor).pressures == [8000.0, 1239.0, 700.0, 180.5, 8.0]
 }
 
 test "a fixed tap stays where it is" {
-  best = best_of(edited("reheat", "=2MPa", "=2.00001MPa fixed"))
+  best = best_of(edited("=2MPa", "=2.00001MPa fixed"))
   expect best.pressures[1] == 2000.01 and best.pressures[3] != 300.0
 }
 
@@ -89,21 +80,11 @@ test "a pressure that's held back by a rule says which" {
 test "a search that runs into the edge of the tables stops there, and names the state" {
   short = samples.example_tables.isobars_where(pressure => pressure >= 200.0).read()
   plant = example("reheat")
-  best = optimize(
-    plant,
-    short,
-    balance.solve(plant, short, plant.described_pressures()),
-    plant.free_levels(),
-  )
+  best = best_of(plant, short)
   expect best.pressures[3] == 200.0
   expect restraints(plant, short, best, plant.free_levels())
       .map(restraint => restraint.reason.message())
     == ["outside the tables: lp-tap -> deaerator.steam at 199.6 kPa and s = 7.7585 kJ/kg.K"]
-}
-
-fn efficiency_of(station: Station) -> F64 {
-  plant = station.plant()
-  balance.solve(plant, tables, plant.described_pressures()).efficiency
 }
 
 fn cascading(number: Int, stage: Int, pressure: F64?, ttd: F64) -> Extraction {
@@ -129,7 +110,7 @@ test "the search follows the edge where a bleed is zero" {
   }
 
   by_hand = station.with_free_pressures(name => if name == "t1" { 520.0 } else { 104.0 })
-  expect best_of(station.plant()).efficiency >= efficiency_of(by_hand)
+  expect best_of(station.plant()).efficiency >= as_described(by_hand.plant()).efficiency
 }
 
 // Both exhausts decide how wet the last one is, so they have to move by different amounts at once.
@@ -157,7 +138,7 @@ test "the search follows the edge where the exhaust is at its wetness limit" {
     else => 400.0
   })
 
-  expect best_of(station.plant()).efficiency >= efficiency_of(by_hand)
+  expect best_of(station.plant()).efficiency >= as_described(by_hand.plant()).efficiency
 }
 
 // A station whose search is likely to meet a rule. Its wetness limit is barely met, and its drains

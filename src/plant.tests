@@ -1,11 +1,9 @@
-import ./mistake { Mistake }
+import ./helpers { example, mistake_in, plant_of }
 import ./plant_file
 import ./samples
 
-fn plant_of(text: Str) -> Plant { Plant(plant_file.read(text)) }
-
 test "each link has its pressure, and its flow in terms of the bleeds" {
-  plant = plant_of(samples.text("pumped-drain.plant"))
+  plant = example("pumped-drain")
   pressures = plant.described_pressures()
   expect plant.links.map(
     link => "{link.label}: {pressures[link.level]} {link.base_flow} {link.shares}"
@@ -81,32 +79,28 @@ fn free_levels(text: Str) -> List<Text> {
 
 test "only the pressures of taps that aren't fixed are free" {
   pumped = samples.text("pumped-drain.plant")
-  expect free_levels(samples.text("reheat.plant")) == ["hp-tap", "lp-tap"]
+  expect free_levels(samples.textbook) == ["hp-tap", "lp-tap"]
   expect free_levels(pumped) == ["hp exhaust", "lp-tap"]
   expect free_levels(pumped.replace("=exhaust", "=exhaust fixed")) == ["lp-tap"]
 }
 
 // What's wrong with the plant after this edit.
 fn complaint(before: Str, after: Str) -> Text {
-  _ = plant_of(samples.text("pumped-drain.plant").replace(before, after)) catch Mistake(e) {
-    return e.message
-  }
-
-  "none"
+  mistake_in(() => plant_of(samples.text("pumped-drain.plant").replace(before, after)))
 }
 
 test "each exhaust has one pressure, and at most one tap" {
-  expect complaint("exhaust=4MPa", "") == "exhaust= is missing"
+  expect complaint("exhaust=4MPa", "") == "4: exhaust= is missing"
   expect complaint("lp         efficiency", "lp exhaust=10kPa efficiency")
-    == "leave out exhaust=, since the condenser sets it for the last stage"
+    == "7: leave out exhaust=, since the condenser sets it for the last stage"
   expect complaint("stage=lp pressure=0.5MPa", "stage=hp pressure=exhaust")
-    == "hp already has a tap at its exhaust"
+    == "8: hp already has a tap at its exhaust"
   expect complaint("pressure=0.5MPa", "pressure=exhaust")
-    == "the last stage's exhaust is too cold to heat the condensate"
+    == "8: the last stage's exhaust is too cold to heat the condensate"
 }
 
 test "the check of the levels notices a tap or an exhaust at another's pressure" {
-  plant = plant_of(samples.text("station.plant"))
+  plant = example("station")
   expect runs_down_turbine(plant.links, plant.units, plant.bleeds)
 
   var shifted = copy plant.links

@@ -1,4 +1,4 @@
-import ./mistake { Mistake }
+import ./helpers { mistake_in }
 
 fn kind_of(line: Str) -> Kind { read("{line}\nlimit wetness=12%").parts[0].kind }
 
@@ -29,10 +29,7 @@ test "a chain is a pipe for each arrow" {
   expect plant.max_wetness == 0.25 and plant.generator_efficiency == 0.5
 }
 
-fn complaint(text: Str) -> Text {
-  _ = read(text) catch Mistake(e) { return "{e.line else 0}: {e.message}" }
-  "none"
-}
+fn complaint(text: Str) -> Text { mistake_in(() => read(text)) }
 
 test "a mistake is refused, with its line" {
   (text, message) = each(

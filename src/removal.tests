@@ -1,13 +1,7 @@
-import ./balance
+import ./helpers { as_described, example, plant_of }
 import ./plant_file
 import ./samples
 import ./trains { Heater }
-
-fn plant_of(text: Str) -> Plant { Plant(plant_file.read(text)) }
-
-fn efficiency(plant: Plant) -> F64 {
-  balance.solve(plant, samples.tables, plant.described_pressures()).efficiency
-}
 
 // The connections from the condenser on, other than those from taps.
 fn feed_side(plant: Plant) -> Text {
@@ -33,14 +27,15 @@ test "an open heater that's gone still lets in a pumped drain" {
 }
 
 test "with no heaters, the textbook plant is the textbook's plain reheat cycle" {
-  expect efficiency(with_only(plant_of(samples.text("reheat.plant")), [])).is_near(0.403, 0.0005)
+  expect as_described(with_only(example("reheat"), [])).efficiency.is_near(0.403, 0.0005)
 }
 
 test "taking out the lowest heaters is the same as never describing them" {
   train = [each(Heater.all), each(Heater.all), each(Heater.all)]
   count = each(0..=3)
   shortened = with_only(trains.plant_with(train), List.filled_by(count, at => "h{at}"))
-  expect efficiency(shortened).is_near(efficiency(trains.plant_with(train[..count])), 1e-12)
+  expected = as_described(trains.plant_with(train[..count])).efficiency
+  expect as_described(shortened).efficiency.is_near(expected, 1e-12)
 }
 
 test "any choice of the station's heaters makes a well-formed plant" {
@@ -71,11 +66,7 @@ test "a plant with two pipes crossed is refused, or else balances with any heate
       heaters = plant.bleeds.map(bleed => copy plant.heater_name(bleed))
       for gone in copy heaters + ["none"] {
         smaller = with_only(plant, heaters.filter(heater => heater != gone))
-        solved = balance.solve(
-          smaller,
-          samples.tables,
-          smaller.described_pressures(),
-        ) catch reason {
+        solved = as_described(smaller) catch reason {
           expect reason is not :unbalanced(_)
           continue
         }

@@ -1,8 +1,9 @@
 // What `--digits` does to the report. rounding.tests has the rounding itself.
 import server/scenarios { CommandResult, run_command, write_file }
 import ./audit
-import ./balance
+import ./helpers { as_described }
 import ./main { expect_report, with_plant }
+import ./rejection { Rejection }
 import ./rounding { Digits, Obstacle }
 import ./samples { coarse_tables, plant_text, textbook }
 import ./trains { Station }
@@ -68,12 +69,8 @@ test "a note under the table of bleeds is about the rounded pressure" with scena
 
 // Why this station can't be shown in place of the described one, if it can't.
 fn obstacle_to(station: Station, described: Station) -> Obstacle? {
-  (plant, original) = (station.plant(), described.plant())
-  before = balance.solve(original, samples.tables, original.described_pressures())
-  after = balance.solve(plant, samples.tables, plant.described_pressures()) catch reason {
-    return :rejected(reason)
-  }
-
+  before = as_described(described.plant())
+  after = as_described(station.plant()) catch Rejection(reason) { return :rejected(reason) }
   if after.efficiency >= before.efficiency {
     none
   } else {

@@ -1,4 +1,4 @@
-import ./plant_file
+import ./helpers { as_described, plant_of }
 import ./samples { tables }
 
 test "a pressure keeps just so many digits, and one that has no more stays as it is" {
@@ -32,15 +32,14 @@ test "every pressure of four digits is rounded by its next digit" {
 
 // The textbook plant with its taps at these pressures. They lie on either side of 700 kPa.
 fn textbook(upper: Str, lower: Str) -> Plant {
-  text = samples.text("reheat.plant").replace("=2MPa", "={upper}").replace("=0.3MPa", "={lower}")
-  Plant(plant_file.read(text))
+  text = samples.textbook.replace("=2MPa", "={upper}").replace("=0.3MPa", "={lower}")
+  plant_of(text)
 }
 
 // What's made of a search that ended with its taps at these pressures.
 fn rounded_from(plant: Plant, upper: F64, lower: F64, digits: Digits) -> List<F64> {
-  described = balance.solve(plant, tables, plant.described_pressures())
   best = balance.solve(plant, tables, [8000.0, upper, 700.0, lower, 8.0])
-  round(plant, tables, described, best, digits).pressures
+  round(plant, tables, as_described(plant), best, digits).pressures
 }
 
 test "only the free pressures are rounded" {

@@ -1,4 +1,4 @@
-import ./mistake { Mistake }
+import ./helpers { mistake_in }
 
 const header = "p_bar, T_C, vf, hf, hg, sf, sg, note\n"
 const at_1_bar = "1, 99.6, 0.001, 417, 2675, 1.3, 7.4, any text\n"
@@ -24,10 +24,7 @@ test "compressed water gains v dp" {
   expect points.map(point => point.enthalpy.to_fixed(3)) == ["417.300", "605.000"]
 }
 
-fn complaint(text: Str) -> Text {
-  _ = read(text) catch Mistake(e) { return "{e.line else 0}: {e.message}" }
-  "none"
-}
+fn complaint(text: Str) -> Text { mistake_in(() => read(text)) }
 
 test "a damaged table is refused, with its line" {
   expect complaint(header) == "0: the table has no rows"

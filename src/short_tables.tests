@@ -3,6 +3,7 @@ import server/scenarios { run_command }
 import ./analysis
 import ./audit
 import ./main { expect_report, with_files }
+import ./rejection { Rejection }
 import ./samples { TableFiles, coarse_tables, example_tables, plant_text }
 import ./steam { Tables }
 import ./trains { Station }
@@ -21,7 +22,7 @@ test "the state that leaves a loss with no figure is named under the losses" wit
 // would change with all the example's rows. The section then has to name a state.
 fn check_held_back(station: Station, short: Tables, title: Str, column: Int) -> Bool {
   if station.bleeds.is_empty() { return false }
-  report = analysis.report_on(station.plant(), short) catch _ { return false }
+  report = analysis.report_on(station.plant(), short) catch Rejection(_) { return false }
   if audit.section_of(report, "Bleed pressures").contains("outside the") { return false }
   fuller = analysis.report_on(station.plant(), samples.tables)
   if audit.has_same_figures(report, fuller, title, column) { return false }

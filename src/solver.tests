@@ -1,15 +1,15 @@
-import ./plant_file
+import ./helpers { plant_of }
 import ./samples
 
 fn bleeds_of(text: Str) -> List<F64> {
-  plant = Plant(plant_file.read(text))
+  plant = plant_of(text)
   streams = solve(plant, samples.tables, plant.described_pressures())
   plant.bleeds.map(bleed => streams.flows[bleed.link])
 }
 
 // These are the answers to a worked example in a textbook.
 test "a closed heater that drains back into an open one" {
-  bleeds = bleeds_of(samples.text("reheat.plant"))
+  bleeds = bleeds_of(samples.textbook)
   expect bleeds[0].is_near(0.1522, 0.0005) and bleeds[1].is_near(0.0941, 0.0005)
 }
 

@@ -1,5 +1,5 @@
-import ./mistake { Mistake }
-import ./samples
+import ./helpers { mistake_in }
+import ./samples { TableFiles }
 import ./saturation
 import ./superheated
 
@@ -25,8 +25,7 @@ const superheated_rows = """
   """
 
 fn tables_with(rows: Str) -> Tables {
-  saturated = saturation.read(saturation_rows)
-  Tables { saturation: saturated, superheated: superheated.read(rows, saturated) }
+  TableFiles { saturated: saturation_rows, superheated: rows }.read()
 }
 
 fn describe(pressure: F64, property: Property, value: F64) -> Text {
@@ -63,13 +62,7 @@ test "a state is outside unless the isobars on both sides reach it" {
   expect describe(pressure, :temperature, temperature) == "outside"
 }
 
-fn complaint(rows: Str) -> Text {
-  _ = tables_with("p_kPa,T_C,h,s\n{rows}") catch Mistake(e) {
-    return "{e.line else 0}: {e.message}"
-  }
-
-  "none"
-}
+fn complaint(rows: Str) -> Text { mistake_in(() => tables_with("p_kPa,T_C,h,s\n{rows}")) }
 
 test complaint {
   "100,50,200,0.7"                        => "2: this row is below the boiling point, so it isn't superheated"

@@ -1,7 +1,7 @@
 // Generated plants: up to three turbine stages, with reheat, and any train of heaters.
 import random { Rng }
+import ./helpers { plant_of }
 import ./plant { Plant }
-import ./plant_file
 
 pub type Heater = open | drains_back | drains_to_condenser | pumped_forward
 
@@ -270,6 +270,6 @@ pub fn Station.text(self) -> Text {
   (lines + @turbine_lines() + @heater_lines()).join("\n")
 }
 
-pub fn Station.plant(self) -> Plant { Plant(plant_file.read(@text())) }
+pub fn Station.plant(self) -> Plant { plant_of(@text()) }
 
 pub fn plant_with(train: [Heater]) -> Plant { plain(train).plant() }

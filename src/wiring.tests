@@ -1,12 +1,10 @@
-import ./mistake { Mistake }
+import ./helpers { mistake_in }
 import ./plant_file
 import ./samples
 
 // What's wrong with the textbook plant after this edit.
 fn complaint(before: Str, after: Str) -> Text {
-  plant = plant_file.read(samples.text("reheat.plant").replace(before, after))
-  _ = Wiring(plant) catch Mistake(e) { return "{e.line else 0}: {e.message}" }
-  "none"
+  mistake_in(() => Wiring(plant_file.read(samples.textbook.replace(before, after))))
 }
 
 const drain = "heater.drain -> deaerator.drains"

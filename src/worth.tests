@@ -1,13 +1,8 @@
+import ./helpers { as_described, best_of, plant_of }
 import ./model
-import ./plant_file
 import ./rejection { Rejection }
 import ./samples { tables }
 import ./trains { Extraction, Station }
-
-fn best_of(plant: Plant) -> Balance {
-  described = balance.solve(plant, tables, plant.described_pressures())
-  optimizer.optimize(plant, tables, described, plant.free_levels())
-}
 
 fn efficiencies(plant: Plant) -> List<F64> {
   found = study(plant, tables, best_of(plant))
@@ -35,17 +30,17 @@ test "the heater that gains the most is added first" {
 
 test "a better reheat pressure isn't put down to a heater" {
   text = samples.text("pumped-drain.plant")
-  from_low = efficiencies(Plant(plant_file.read(text.replace("=4MPa", "=1MPa"))))
-  from_high = efficiencies(Plant(plant_file.read(text)))
+  from_low = efficiencies(plant_of(text.replace("=4MPa", "=1MPa")))
+  from_high = efficiencies(plant_of(text))
   for count in 0..=2 { expect from_low[count].is_near(from_high[count], 1e-6) }
 }
 
 // Without the open heater, the top heater's drain is more than the bottom one can take.
 test "a smaller plant that's rejected at the whole plant's pressures is moved until it's acceptable" {
   plant = trains.plant_with([:drains_back, :open, :open, :open, :drains_back])
-  described = balance.solve(plant, tables, plant.described_pressures())
+  described = as_described(plant)
   smaller = removal.with_only(plant, ["h0", "h4"])
-  expect balance.solve(smaller, tables, smaller.described_pressures()) fails :negative_flow(_, _)
+  expect as_described(smaller) fails :negative_flow(_, _)
   expect best_with(plant, tables, described, ["h0", "h4"]).cycle is some(found)
     and found.best.efficiency.is_near(
       best_of(trains.plant_with([:drains_back, :drains_back])).efficiency,
@@ -55,7 +50,7 @@ test "a smaller plant that's rejected at the whole plant's pressures is moved un
 
 // The pressures at the connections that leave these parts, in each row that has them.
 fn pressures_in_rows(text: Str, names: [Str]) -> List<Text> {
-  plant = Plant(plant_file.read(text))
+  plant = plant_of(text)
   found = study(plant, tables, best_of(plant))
   rows = [found.without_heaters] + found.additions.map(addition => addition.cycle)
   rows.map(row => {
@@ -67,7 +62,7 @@ fn pressures_in_rows(text: Str, names: [Str]) -> List<Text> {
 }
 
 test "a fixed tap inside a stage stays where it is in every row, as do the ends and the exhaust" {
-  text = samples.text("reheat.plant").replace("=0.3MPa", "=0.6MPa fixed")
+  text = samples.textbook.replace("=0.3MPa", "=0.6MPa fixed")
   expect pressures_in_rows(text, ["boiler", "hp", "lp-tap", "condenser"])
     == ["8000 700 8", "8000 700 600 8", "8000 700 600 8"]
 }
@@ -100,10 +95,7 @@ fn pressure_after(cycle: Cycle, name: Str) -> F64 {
 }
 
 // Only a station that's rejected as it's written may go without a design.
-fn expect_rejected(station: Station) {
-  plant = station.plant()
-  expect balance.solve(plant, tables, plant.described_pressures()) fails Rejection(_)
-}
+fn expect_rejected(station: Station) { expect as_described(station.plant()) fails Rejection(_) }
 
 test "each row of any station's table has the model's answer for just those heaters" (seed: u64) {
   set_time_limit(120s)
@@ -169,22 +161,22 @@ test "each figure of points lost has the model's answer without just that loss" 
 
 // The efficiency without this plant's first loss, if an acceptable design is found.
 fn without_first_loss(text: Str) -> F64? {
-  plant = Plant(plant_file.read(text))
+  plant = plant_of(text)
   without_each_loss(plant, tables, best_of(plant))[0].cycle?.best.efficiency
 }
 
 test "the pressures are optimized again without a loss" {
-  text = samples.text("reheat.plant")
+  text = samples.textbook
   part = each("=480C", "=0.7MPa", "=2MPa", "=440C", "=0.3MPa", "=7.4K")
   expect without_first_loss(text.replace(part, "{part} loss=30%")) is some(found)
-    and found.is_near(best_of(Plant(plant_file.read(text))).efficiency, 1e-7)
+    and found.is_near(best_of(plant_of(text)).efficiency, 1e-7)
 }
 
 // The loss dries the last exhaust, and without it only a lower reheat pressure does.
 test "a plant that's too wet without a loss is moved until it's acceptable, if it may be" {
   text = samples.text("pumped-drain.plant").replace("12%", "9%")
   lossy = text.replace("reheater   temp", "reheater loss=30% temp")
-  lower = Plant(plant_file.read(text.replace("=4MPa", "=2MPa")))
+  lower = plant_of(text.replace("=4MPa", "=2MPa"))
   expect without_first_loss(lossy) is some(found) and found.is_near(best_of(lower).efficiency, 1e-7)
   expect without_first_loss(lossy.replace("=exhaust", "=exhaust fixed")) is none
 }
