@@ -209,21 +209,23 @@ pub fn optimize(plant: Plant, tables: Tables, take start: Balance, free: [Size])
 }
 
 // Finds a design to start from: the one at these pressures, or else the nearest that's acceptable
-// with one of them moved, by up to a factor of e^8.
-pub fn acceptable_near(plant: Plant, tables: Tables, pressures: [F64], free: [Size]) -> Balance? {
-  claim if result is some(found) { found.obeys_rules(plant) }
-  claim if result is some(found) { differs_only_at(free, found.pressures, pressures) }
+// with one of them moved, by up to a factor of e^8. If there's none, it fails with the reason that
+// these pressures were rejected.
+pub fn acceptable_near(plant: Plant, tables: Tables, pressures: [F64], free: [Size]) -> Balance {
+  claim if succeeds { result.obeys_rules(plant) }
+  claim if succeeds { differs_only_at(free, result.pressures, pressures) }
 
-  if attempt(plant, tables, pressures) is some(found) { return found }
-  for sixteenths in 1..=128 {
-    for level in free {
-      for step in [F64(sixteenths) / 16.0, -F64(sixteenths) / 16.0] {
-        if attempt(plant, tables, moved(pressures, [level], step)) is some(found) { return found }
+  balance.solve(plant, tables, pressures) catch reason {
+    for sixteenths in 1..=128 {
+      for level in free {
+        for step in [F64(sixteenths) / 16.0, -F64(sixteenths) / 16.0] {
+          if attempt(plant, tables, moved(pressures, [level], step)) is some(found) { return found }
+        }
       }
     }
-  }
 
-  none
+    fail reason
+  }
 }
 
 // Why a pressure couldn't be tried a little further in one direction.

@@ -85,43 +85,10 @@ spec fn runs_as_written(plant: Plant, tables: Tables, smaller: Plant) -> Bool {
   optimizer.attempt(smaller, tables, written) is not none
 }
 
-// The best design for what's left of the plant. The search starts near the whole plant's optimized
-// pressures, or failing that, at the written ones.
-fn optimized_again(plant: Plant, tables: Tables, best: Balance, smaller: Plant) -> Cycle? {
-  proved require plant.is_allowed_by(plant.design(), best.pressures)
-  proved require identical(smaller.design().max_wetness, plant.design().max_wetness)
-  claim is_fair(result, plant.design())
-  claim if runs_as_written(plant, tables, smaller) { result is not none }
-
-  free = still_free(plant, smaller)
-  pressures = carried_over(plant, smaller, best.pressures)
-  written = carried_over(plant, smaller, plant.described_pressures())
-  start = optimizer.acceptable_near(smaller, tables, pressures, free)
-    else try optimizer.attempt(smaller, tables, written)
-  optimized = optimizer.optimize(smaller, tables, start, free)
-
-  // The rule about the levels gives the one about the connections.
-  prove smaller.is_allowed_by(plant.design(), optimized.pressures)
-  Cycle { plant: smaller, best: optimized }
-}
-
-// `found` is what `optimized_again` gave for `smaller`.
-fn edges_of(
-  plant: Plant,
-  tables: Tables,
-  best: Balance,
-  smaller: Plant,
-  found: Cycle?,
-) -> List<Edge> {
-  cycle = found else {
-    _ = balance.solve(smaller, tables, carried_over(plant, smaller, best.pressures)) catch reason {
-      return if reason.is_outside_tables() { [:no_design(reason)] } else { [] }
-    }
-
-    panic("the search tries these pressures first")
-  }
-
-  optimizer.restraints(smaller, tables, cycle.best, still_free(plant, smaller))
+// The states outside the tables that hold back the pressures of `optimized`, which is a design for
+// `smaller`.
+fn edges_around(plant: Plant, tables: Tables, smaller: Plant, optimized: Balance) -> List<Edge> {
+  optimizer.restraints(smaller, tables, optimized, still_free(plant, smaller))
     .filter(held => held.reason.is_outside_tables())
     .map(held => Edge.restraint(Restraint {
       ..held,
@@ -129,13 +96,30 @@ fn edges_of(
     }))
 }
 
-fn compare(plant: Plant, tables: Tables, best: Balance, smaller: Plant) -> Outcome {
+// The best design for what's left of the plant. The search starts near the whole plant's optimized
+// pressures, or failing that, at the written ones.
+fn optimized_again(plant: Plant, tables: Tables, best: Balance, smaller: Plant) -> Outcome {
   proved require plant.is_allowed_by(plant.design(), best.pressures)
   proved require identical(smaller.design().max_wetness, plant.design().max_wetness)
+  claim is_fair(result.cycle, plant.design())
+  claim if runs_as_written(plant, tables, smaller) { result.cycle is not none }
 
-  cycle = optimized_again(plant, tables, best, smaller)
-  edges = edges_of(plant, tables, best, smaller, cycle)
-  Outcome { cycle, edges }
+  free = still_free(plant, smaller)
+  pressures = carried_over(plant, smaller, best.pressures)
+  written = carried_over(plant, smaller, plant.described_pressures())
+  start = optimizer.acceptable_near(smaller, tables, pressures, free) catch reason {
+    optimizer.attempt(smaller, tables, written) else return Outcome {
+      cycle: none,
+      edges: if reason.is_outside_tables() { [:no_design(reason)] } else { [] },
+    }
+  }
+
+  optimized = optimizer.optimize(smaller, tables, start, free)
+  edges = edges_around(plant, tables, smaller, optimized)
+
+  // The rule about the levels gives the one about the connections.
+  prove smaller.is_allowed_by(plant.design(), optimized.pressures)
+  Outcome { cycle: Cycle { plant: smaller, best: optimized }, edges }
 }
 
 // The best design with only these heaters.
@@ -146,7 +130,7 @@ fn best_with(plant: Plant, tables: Tables, best: Balance, kept: [Text]) -> Outco
     result.cycle is not none
   }
 
-  compare(plant, tables, best, removal.with_only(plant, kept))
+  optimized_again(plant, tables, best, removal.with_only(plant, kept))
 }
 
 // Starting from no heaters, this adds whichever gains the most. `best` is the whole plant,
@@ -193,6 +177,6 @@ pub fn without_each_loss(plant: Plant, tables: Tables, best: Balance) -> List<Ou
   }
 
   plant.design().parts_with_losses().map(part => {
-    compare(plant, tables, best, removal.without_loss(plant, part.name))
+    optimized_again(plant, tables, best, removal.without_loss(plant, part.name))
   })
 }
