@@ -13,7 +13,7 @@ fn described_report(plant: Plant, described: Balance) -> List<Text?> {
 
   [
     report.states("as described", plant, described),
-    report.losses(plant, described, none),
+    report.losses(plant, described),
     report.energy(described),
     report.efficiency("as described", described),
   ]
@@ -44,7 +44,7 @@ fn optimized_report(
     report.pressures(plant, described, shown, optimizer.restraints(plant, tables, shown, free))
       + not_rounded,
     report.states("optimized", plant, shown),
-    report.losses(plant, shown, (best.efficiency, worth.without_each_loss(plant, tables, best))),
+    report.losses_with_costs(plant, shown, worth.without_each_loss(plant, tables, best)),
     report.energy(shown),
     report.efficiency("as described", described)
       + report.efficiency("optimized", shown)

@@ -7,7 +7,7 @@ import ./plant { Plant }
 import ./rounding { Digits, Obstacle }
 import ./steam { Phase }
 import ./units
-import ./worth { Edge, Outcome, Study }
+import ./worth { Outcome, Study, WithoutLoss }
 
 fn section(title: Str, rows: [List<Text>], alignments: [Align]) -> Text {
   lines = unicode.format_table(rows, alignments).lines().map(line => "  {line}".trim_end() + "\n")
@@ -34,17 +34,19 @@ fn restraint_note(plant: Plant, restraint: Restraint) -> Text {
   "{blocked_move(plant, restraint)}: {restraint.reason.message()}"
 }
 
-// Each edge comes with the words for its design. Only the first is shown for each tap and
+// Each outcome comes with the words for its design. Only the first edge is shown for each tap and
 // direction, and for each reason that has no tap.
-fn edge_lines(plant: Plant, edges: [(Text, Edge)]) -> Text {
+fn edge_lines(plant: Plant, outcomes: [(Text, Outcome)]) -> Text {
   var lines = "", shown = Set<Text>()
-  for (compared, edge) in edges {
-    (subject, note) = match edge {
-      :restraint(held) => (blocked_move(plant, held), restraint_note(plant, held))
-      :no_design(reason) => (reason.message(), reason.message())
-    }
+  for (compared, outcome) in outcomes {
+    for edge in outcome.edges {
+      (subject, note) = match edge {
+        :restraint(held) => (blocked_move(plant, held), restraint_note(plant, held))
+        :no_design(reason) => (reason.message(), reason.message())
+      }
 
-    if shown.add(subject) { lines.add("  {compared}, {note}\n") }
+      if shown.add(subject) { lines.add("  {compared}, {note}\n") }
+    }
   }
 
   lines
@@ -132,28 +134,30 @@ fn points_lost(with_loss: F64, without_loss: F64?) -> Text {
   (100.0 * (efficiency - with_loss)).round_to(3).to_fixed(3)
 }
 
-// Returns none for a plant with no losses. Only the optimized report has a `comparison`, which is
-// the unrounded efficiency with all the losses, and the design without each in turn.
-pub fn losses(plant: Plant, solved: Balance, comparison: (F64, List<Outcome>)?) -> Text? {
-  proved require solved.obeys_rules(plant)
-  proved require if comparison is some((_, outcomes)) {
-    every outcome in outcomes { worth.is_fair(outcome.cycle, plant.design()) }
-  }
-
-  parts = plant.design().parts_with_losses()
-  var heading: List<Text> = ["part", "in kPa", "out kPa"], edges = List<(Text, Edge)>()
-  var rows = parts.map(part => loss_row(plant, solved, part))
+// Returns none if there are no rows, since a plant with no losses has no such section.
+fn loss_table(more_headings: [Text], rows: [List<Text>]) -> Text? {
   if rows.is_empty() { return none }
-  if comparison is some((with_all, outcomes)) {
-    heading.push("points lost")
-    for at, outcome in outcomes {
-      rows[at].push(points_lost(with_all, outcome.cycle?.best.efficiency))
-      for edge in outcome.edges { edges.push(("without the loss in {parts[at].name}", edge)) }
-    }
-  }
+  heading: List<Text> = ["part", "in kPa", "out kPa"]
+  section("Pressure losses", [heading + more_headings] + rows, [:left, :right, :right, :right])
+}
 
-  section("Pressure losses", [heading] + rows, [:left, :right, :right, :right])
-    + edge_lines(plant, edges)
+pub fn losses(plant: Plant, solved: Balance) -> Text? {
+  proved require solved.obeys_rules(plant)
+
+  loss_table([], plant.design().parts_with_losses().map(part => loss_row(plant, solved, part)))
+}
+
+// The same section, with the points that each loss costs.
+pub fn losses_with_costs(plant: Plant, solved: Balance, costs: [WithoutLoss]) -> Text? {
+  proved require solved.obeys_rules(plant)
+  proved require every cost in costs { worth.is_fair(cost.outcome.cycle, plant.design()) }
+
+  rows = costs.map(cost => {
+    loss_row(plant, solved, cost.part) + [points_lost(cost.with_loss, cost.outcome.efficiency())]
+  })
+
+  outcomes = costs.map(cost => ("without the loss in {cost.part.name}", cost.outcome))
+  (try loss_table(["points lost"], rows)) + edge_lines(plant, outcomes)
 }
 
 pub fn energy(solved: Balance) -> Text {
@@ -182,14 +186,14 @@ fn worth_row(count: Int, heater: Str, before: F64?, after: F64?) -> List<Text> {
   row + [units.percent(now - earlier, 3), units.percent(1.0 - earlier / now, 2)]
 }
 
-fn worth_table(without_heaters: F64?, additions: [(Text, F64?)]) -> Text {
+// Each row has the heater that it adds, and its efficiency if it has a design.
+fn worth_table(additions: [(Text, F64?)]) -> Text {
   var rows: List<List<Text>> = [
     ["heaters", "added", "efficiency %", "points gained", "fuel saved %"],
-    worth_row(0, "", none, without_heaters),
   ]
-  var before = without_heaters
-  for at, (heater, after) in additions {
-    rows.push(worth_row(at + 1, heater, before, after))
+  var before: F64? = none
+  for count, (heater, after) in additions {
+    rows.push(worth_row(count, heater, before, after))
     before = after
   }
 
@@ -207,8 +211,7 @@ fn with_heaters(plant: Plant, kept: [Text]) -> Text {
 pub fn heater_worth(plant: Plant, study: Study) -> Text {
   proved require study.obeys_rules(plant.design())
 
-  worth_table(
-    study.without_heaters?.best.efficiency,
-    study.additions.map(addition => (copy addition.heater, addition.cycle?.best.efficiency)),
-  ) + edge_lines(plant, study.edges.map(((kept, edge)) => (with_heaters(plant, kept), edge)))
+  additions = study.rows.map(row => (copy (row.heaters.last() else ""), row.outcome.efficiency()))
+  outcomes = study.held_back.map(row => (with_heaters(plant, row.heaters), row.outcome))
+  worth_table(additions) + edge_lines(plant, outcomes)
 }

@@ -1,7 +1,7 @@
 // What each additional heater is worth, and what each loss costs. Both come from changing the
 // plant, and optimizing its pressures again.
 import ./balance { Balance }
-import ./design { Design }
+import ./design { Design, Part }
 import ./levels { Level }
 import ./optimizer { Restraint }
 import ./plant { Plant }
@@ -20,16 +20,17 @@ pub type Edge = restraint(Restraint) | no_design(Rejection)
 // back.
 pub data Outcome { cycle: Cycle?, edges: List<Edge> }
 
-// The design with this heater and those before it, or none if no acceptable one was found.
-pub data Addition { heater: Text, cycle: Cycle? }
+pub fn Outcome.efficiency(self) -> F64? { @cycle?.best.efficiency }
 
-// `edges` has those of each set of heaters that was tried, row by row, whether or not it was
-// chosen.
-pub data Study {
-  without_heaters: Cycle?,
-  additions: List<Addition>,
-  edges: List<(List<Text>, Edge)>,
-}
+// The plant with only these heaters, which are in the order that they were added.
+pub data WithHeaters { heaters: List<Text>, outcome: Outcome }
+
+// The plant without this part's loss. `with_loss` is the whole plant's optimized efficiency.
+pub data WithoutLoss { part: Part, with_loss: F64, outcome: Outcome }
+
+// The first row has no heaters, and each of the others adds one. `held_back` has each set of
+// heaters that met an edge, row by row, whether or not it was chosen.
+pub data Study { rows: List<WithHeaters>, held_back: List<WithHeaters> }
 
 // A row's design obeys the rules, with the student's own limit and the pressures that they fixed.
 pub spec fn is_fair(row: Cycle?, described: Design) -> Bool {
@@ -43,8 +44,7 @@ pub spec fn is_fair(row: Cycle?, described: Design) -> Bool {
 }
 
 pub spec fn Study.obeys_rules(self, described: Design) -> Bool {
-  is_fair(@without_heaters, described)
-    and every addition in @additions { is_fair(addition.cycle, described) }
+  every row in @rows { is_fair(row.outcome.cycle, described) }
 }
 
 // The position in the whole plant of a level of what's left of it.
@@ -123,15 +123,18 @@ fn optimized_again(plant: Plant, tables: Tables, best: Balance, smaller: Plant) 
 }
 
 // The best design with only these heaters.
-fn best_with(plant: Plant, tables: Tables, best: Balance, kept: [Text]) -> Outcome {
+fn best_with(plant: Plant, tables: Tables, best: Balance, heaters: [Text]) -> WithHeaters {
   proved require plant.is_allowed_by(plant.design(), best.pressures)
-  claim is_fair(result.cycle, plant.design())
-  claim if runs_as_written(plant, tables, removal.with_only(plant, kept)) {
-    result.cycle is not none
+  claim is_fair(result.outcome.cycle, plant.design())
+  claim if runs_as_written(plant, tables, removal.with_only(plant, heaters)) {
+    result.outcome.cycle is not none
   }
 
-  optimized_again(plant, tables, best, removal.with_only(plant, kept))
+  outcome = optimized_again(plant, tables, best, removal.with_only(plant, heaters))
+  WithHeaters { heaters, outcome }
 }
+
+fn WithHeaters.is_held_back(self) -> Bool { not @outcome.edges.is_empty() }
 
 // Starting from no heaters, this adds whichever gains the most. `best` is the whole plant,
 // optimized.
@@ -139,44 +142,45 @@ pub fn study(plant: Plant, tables: Tables, best: Balance) -> Study {
   proved require best.obeys_rules(plant) and plant.is_allowed_by(plant.design(), best.pressures)
   claim result.obeys_rules(plant.design())
 
-  bare = best_with(plant, tables, best, [])
-  var edges = bare.edges.map(edge => (List<Text>(), edge))
-  var waiting = plant.bleeds.map(bleed => copy plant.heater_name(bleed))
-  var added = List<Text>(), additions = List<Addition>()
+  var rows: List<WithHeaters> = [best_with(plant, tables, best, [])]
+  var held_back = rows.filter(row => row.is_held_back())
+  var waiting = plant.bleeds.map(bleed => copy plant.heater_name(bleed)), added = List<Text>()
   while waiting.size > 1 {
-    invariant every addition in additions { is_fair(addition.cycle, plant.design()) }
+    invariant every row in rows { is_fair(row.outcome.cycle, plant.design()) }
 
-    outcomes = waiting.map(heater => best_with(plant, tables, best, copy added + [heater]))
-    for at, outcome in outcomes {
-      for edge in outcome.edges { edges.push((copy added + [waiting[at]], edge)) }
-    }
+    tried = waiting.map(heater => best_with(plant, tables, best, copy added + [heater]))
+    held_back.append(tried.filter(row => row.is_held_back()))
 
     // An acceptable design's efficiency is above zero, so any of them beats having none.
-    choice = outcomes.find_max_by(outcome => outcome.cycle?.best.efficiency else 0.0)
-      else panic("a heater is waiting")
-    heater = waiting.remove(choice)
-    added.push(heater)
-    additions.push(Addition { heater, cycle: outcomes[choice].cycle })
+    choice =
+      tried.find_max_by(row => row.outcome.efficiency() else 0.0) else panic("a heater is waiting")
+    added.push(waiting.remove(choice))
+    rows.push(tried[choice])
   }
 
-  whole: Cycle? = Cycle { plant, best }
-  prove is_fair(whole, plant.design())
-  for heater in waiting { additions.push(Addition { heater, cycle: whole }) }
+  // The last heater makes the whole plant, whose edges are among its own notes.
+  whole = Outcome { cycle: Cycle { plant, best }, edges: [] }
+  prove is_fair(whole.cycle, plant.design())
+  if not waiting.is_empty() {
+    rows.push(WithHeaters { heaters: added + waiting, outcome: whole })
+  }
 
-  Study { without_heaters: bare.cycle, additions, edges }
+  Study { rows, held_back }
 }
 
 // For each loss, in the order of the plant file, the best design without just that one.
-pub fn without_each_loss(plant: Plant, tables: Tables, best: Balance) -> List<Outcome> {
+pub fn without_each_loss(plant: Plant, tables: Tables, best: Balance) -> List<WithoutLoss> {
   proved require plant.is_allowed_by(plant.design(), best.pressures)
-  claim every outcome in result { is_fair(outcome.cycle, plant.design()) }
+  claim every row in result { is_fair(row.outcome.cycle, plant.design()) }
   claim every at, part in plant.design().parts_with_losses() {
     if runs_as_written(plant, tables, removal.without_loss(plant, part.name)) {
-      result[at].cycle is not none
+      result[at].outcome.cycle is not none
     }
   }
 
-  plant.design().parts_with_losses().map(part => {
-    optimized_again(plant, tables, best, removal.without_loss(plant, part.name))
+  plant.design().parts_with_losses().map(part => WithoutLoss {
+    part,
+    with_loss: best.efficiency,
+    outcome: optimized_again(plant, tables, best, removal.without_loss(plant, part.name)),
   })
 }

@@ -5,9 +5,9 @@ import ./samples { tables }
 import ./trains { Extraction, Station }
 
 fn efficiencies(plant: Plant) -> List<F64> {
-  found = study(plant, tables, best_of(plant))
-  all = [found.without_heaters] + found.additions.map(addition => addition.cycle)
-  all.map(cycle => cycle?.best.efficiency else panic("each of these has an acceptable design"))
+  study(plant, tables, best_of(plant)).rows.map(row => {
+    row.outcome.efficiency() else panic("each of these has an acceptable design")
+  })
 }
 
 test "each row is what a plant described with that many heaters would reach" {
@@ -25,7 +25,7 @@ test "each row is what a plant described with that many heaters would reach" {
 
 test "the heater that gains the most is added first" {
   plant = trains.plant_with([:drains_to_condenser, :open, :drains_to_condenser])
-  expect study(plant, tables, best_of(plant)).additions[0].heater == "h1"
+  expect study(plant, tables, best_of(plant)).rows[1].heaters == ["h1"]
 }
 
 test "a better reheat pressure isn't put down to a heater" {
@@ -41,7 +41,7 @@ test "a smaller plant that's rejected at the whole plant's pressures is moved un
   described = as_described(plant)
   smaller = removal.with_only(plant, ["h0", "h4"])
   expect as_described(smaller) fails :negative_flow(_, _)
-  expect best_with(plant, tables, described, ["h0", "h4"]).cycle is some(found)
+  expect best_with(plant, tables, described, ["h0", "h4"]).outcome.cycle is some(found)
     and found.best.efficiency.is_near(
       best_of(trains.plant_with([:drains_back, :drains_back])).efficiency,
       1e-6,
@@ -51,10 +51,8 @@ test "a smaller plant that's rejected at the whole plant's pressures is moved un
 // The pressures at the connections that leave these parts, in each row that has them.
 fn pressures_in_rows(text: Str, names: [Str]) -> List<Text> {
   plant = plant_of(text)
-  found = study(plant, tables, best_of(plant))
-  rows = [found.without_heaters] + found.additions.map(addition => addition.cycle)
-  rows.map(row => {
-    cycle = row else return "rejected"
+  study(plant, tables, best_of(plant)).rows.map(row => {
+    cycle = row.outcome.cycle else return "rejected"
     links =
       names.filter_map(name => cycle.plant.design().pipes.find_where(pipe => pipe.from == name))
     links.map(link => "{cycle.best.streams.states[link].pressure}").join(" ")
@@ -103,11 +101,13 @@ test "each row of any station's table has the model's answer for just those heat
   plant = station.plant()
   best = best_of(plant) catch Rejection(_) { return }
   found = study(plant, tables, best)
-  added = found.additions.map(addition => copy addition.heater)
+  added = found.rows[found.rows.size - 1].heaters
   expect added.sorted() == station.bleeds.map(bleed => "h{bleed.number}")
+  expect found.rows.size == added.size + 1
 
-  for count, row in [found.without_heaters] + found.additions.map(addition => addition.cycle) {
-    cycle = row else {
+  for count, row in found.rows {
+    expect row.heaters == added[..count]
+    cycle = row.outcome.cycle else {
       expect_rejected(with_heaters(station, added[..count]))
       continue
     }
@@ -132,7 +132,7 @@ test "a row that could only pass by moving a fixed tap is rejected" {
   var station = trains.plain([:drains_back, :open, :open, :open, :drains_back])
   for edit bleed in station.bleeds { bleed.is_fixed = true }
   plant = station.plant()
-  outcome = best_with(plant, tables, best_of(plant), ["h0", "h4"])
+  outcome = best_with(plant, tables, best_of(plant), ["h0", "h4"]).outcome
   expect outcome.cycle is none
 
   // The tables aren't the reason, so no state is named.
@@ -149,7 +149,8 @@ test "each figure of points lost has the model's answer without just that loss" 
   expect found.size == parts.size
 
   for at, part in parts {
-    cycle = found[at].cycle else {
+    expect found[at].part.name == part.name
+    cycle = found[at].outcome.cycle else {
       expect_rejected(station.without_loss(part.name))
       continue
     }
@@ -162,7 +163,7 @@ test "each figure of points lost has the model's answer without just that loss" 
 // The efficiency without this plant's first loss, if an acceptable design is found.
 fn without_first_loss(text: Str) -> F64? {
   plant = plant_of(text)
-  without_each_loss(plant, tables, best_of(plant))[0].cycle?.best.efficiency
+  without_each_loss(plant, tables, best_of(plant))[0].outcome.efficiency()
 }
 
 test "the pressures are optimized again without a loss" {
