@@ -7,6 +7,11 @@ import ./rounding { Digits }
 import ./steam { Tables }
 import ./worth
 
+// A section or a line that the report leaves out is none.
+fn joined(pieces: [Text?], separator: Str = "") -> Text {
+  pieces.filter_map(piece => piece).join(separator)
+}
+
 fn described_report(plant: Plant, described: Balance) -> List<Text?> {
   proved require described.obeys_rules(plant)
   proved require plant.is_as_described(described.pressures)
@@ -30,7 +35,7 @@ fn optimized_report(
 
   free = plant.free_levels()
   best = optimizer.optimize(plant, tables, described, free)
-  var shown = copy best, not_rounded = "", before_rounding = ""
+  var shown = copy best, not_rounded: Text? = none, before_rounding: Text? = none
   if digits is some(count) {
     before_rounding = report.efficiency("before rounding", best)
     shown = rounding.round(plant, tables, described, best, count) catch obstacle {
@@ -39,16 +44,19 @@ fn optimized_report(
     }
   }
 
+  restraints = optimizer.restraints(plant, tables, shown, free)
+
   // Points lost and the table of worth compare unrounded designs, so they go by `best`.
   [
-    report.pressures(plant, described, shown, optimizer.restraints(plant, tables, shown, free))
-      + not_rounded,
+    joined([report.pressures(plant, described, shown, restraints), not_rounded]),
     report.states("optimized", plant, shown),
     report.losses_with_costs(plant, shown, worth.without_each_loss(plant, tables, best)),
     report.energy(shown),
-    report.efficiency("as described", described)
-      + report.efficiency("optimized", shown)
-      + before_rounding,
+    joined([
+      report.efficiency("as described", described),
+      report.efficiency("optimized", shown),
+      before_rounding,
+    ]),
     report.heater_worth(plant, worth.study(plant, tables, best)),
   ]
 }
@@ -67,5 +75,5 @@ pub fn report_on(
     optimized_report(plant, tables, described, digits)
   }
 
-  sections.filter_map(section => section).join("\n")
+  joined(sections, "\n")
 }
