@@ -1,9 +1,9 @@
-// Decides whether a solved plant is acceptable, and adds up its energy.
+// Decides whether a solved plant is acceptable, and adds up its energy. The rules on pressure are
+// in pressure_rules.stet.
 import ./design { Design }
-import ./loss { Loss }
 import ./plant { Plant, Unit }
 import ./pressure_rules
-import ./rejection { Place, Rejection }
+import ./rejection { Rejection }
 import ./solver { Streams }
 import ./steam { State, Tables }
 
@@ -73,55 +73,6 @@ fn add_up(plant: Plant, streams: Streams) -> Energy {
   Energy { fuel, heat_in, turbine, generator, pumps, heat_out, electricity: generator - pumps }
 }
 
-spec fn is_falling(pressures: [F64]) -> Bool {
-  every later in 0..pressures.size {
-    every earlier in 0..later { pressures[later] < pressures[earlier] }
-  }
-}
-
-fn check_falling(plant: Plant, pressures: [F64]) {
-  claim if succeeds { is_falling(pressures) }
-
-  for at in 1..pressures.size {
-    if not (pressures[at] < pressures[at - 1]) {
-      fail Rejection.not_falling(
-        Place { name: plant.levels[at - 1].label, pressure: pressures[at - 1] },
-        Place { name: plant.levels[at].label, pressure: pressures[at] },
-      )
-    }
-  }
-}
-
-fn pressure_left(part: Str, lost: Loss, inlet: F64) -> F64 {
-  outlet = lost.after(inlet)
-  if not (outlet > 0.0) { fail Rejection.no_pressure(part, inlet) }
-  outlet
-}
-
-// A stage's first level is its highest, so the others are below its inlet if that one is.
-fn check_below(plant: Plant, pressures: [F64], stage: Unit, inlet: F64) {
-  first = plant.links[stage.first_outlet()].level
-  if not (pressures[first] < inlet) {
-    fail Rejection.not_falling(
-      Place { name: stage.throttled_inlet(), pressure: inlet },
-      Place { name: plant.levels[first].label, pressure: pressures[first] },
-    )
-  }
-}
-
-// A loss in the feed line can't fail here, since a pump makes up for it.
-fn check_losses(plant: Plant, pressures: [F64]) {
-  for unit in plant.units {
-    if unit.kind is not :stage(_) | :reheater(_) { continue }
-    left = pressure_left(unit.name, unit.loss, plant.links[unit.inlet].pressure(pressures))
-    if unit.kind is :stage(_) { check_below(plant, pressures, unit, left) }
-  }
-
-  for bleed in plant.bleeds {
-    _ = pressure_left(bleed.tap, bleed.loss, pressures[bleed.level])
-  }
-}
-
 // Bleeds come first, since a negative one explains any other flow that's negative.
 fn check_flows(plant: Plant, flows: [F64]) {
   claim if succeeds {
@@ -136,43 +87,12 @@ fn check_flow(plant: Plant, link: Size, flow: F64) {
   if not (flow >= 0.0) { fail Rejection.negative_flow(plant.links[link].label, flow) }
 }
 
-fn check_drains(plant: Plant, streams: Streams, unit: Unit) {
-  claim if succeeds { pressure_rules.drains_downhill(streams.states, unit) }
-
-  to = streams.states[unit.shell()].pressure
-  for link in unit.side_inlets {
-    from = streams.states[link].pressure
-    if from < to {
-      fail Rejection.drains_uphill(plant.links[link].label, from, to)
-    }
-  }
-}
-
 fn check_wetness(plant: Plant, streams: Streams, unit: Unit) {
   wetness = streams.states[unit.outlet].wetness()
   limit = plant.design().max_wetness
   if unit.kind is :stage(_) and not (wetness <= limit) {
     fail Rejection.too_wet(unit.name, wetness, limit)
   }
-}
-
-spec fn is_lower(states: [State], link: Size, other: Size) -> Bool {
-  link < states.size and other < states.size and states[link].pressure < states[other].pressure
-}
-
-// This goes by the pressures that are printed at the connections. They fall through each stage and
-// from each tap to the next, and a tap is below its stage's inlet but not below its exhaust.
-spec fn falls_along_turbine(plant: Plant, states: [State]) -> Bool {
-  (every at in 1..plant.bleeds.size {
-    is_lower(states, plant.bleeds[at].link, plant.bleeds[at - 1].link)
-  })
-    and every unit in plant.units {
-      if unit.kind is :stage(_) {
-        is_lower(states, unit.outlet, unit.inlet) and every tap in unit.side_outlets {
-          is_lower(states, tap, unit.inlet) and not is_lower(states, tap, unit.outlet)
-        }
-      }
-    }
 }
 
 // The table of bleeds and the table of states show the same pressure for each tap.
@@ -239,9 +159,9 @@ spec fn Balance.has_exhausts(self, plant: Plant, is_acceptable: fn(State) -> Boo
 // The spec's rules for a design: pressures fall strictly along the turbine, no bleed or other flow
 // is negative, no stage's exhaust is wetter than the user's limit, and pressure is lost as written.
 pub spec fn Balance.obeys_rules(self, plant: Plant) -> Bool {
-  is_falling(@pressures)
+  pressure_rules.is_falling(@pressures)
     and @streams.are_at_levels(plant, @pressures)
-    and falls_along_turbine(plant, @streams.states)
+    and pressure_rules.falls_along_turbine(plant, @streams.states)
     and pressure_rules.loses_as_written(plant, @streams.states)
     and pressure_rules.rises_only_in_pumps(plant, @streams.states)
     and @agrees_on_taps(plant)
@@ -271,17 +191,14 @@ pub fn solve(plant: Plant, tables: Tables, pressures: [F64]) -> Balance {
     )
   }
 
-  check_falling(plant, pressures)
-  check_losses(plant, pressures)
+  pressure_rules.check_levels(plant, pressures)
   streams = solver.solve(plant, tables, pressures)
-  if not pressure_rules.are_kept(plant, streams.states) {
-    panic("pressure is lost as it's written")
-  }
+  pressure_rules.confirm_losses(plant, streams.states)
 
   check_flows(plant, streams.flows)
   for unit in plant.units {
     check_wetness(plant, streams, unit)
-    check_drains(plant, streams, unit)
+    pressure_rules.check_drains(plant, streams.states, unit)
     if not is_balanced(streams, unit) { fail Rejection.unbalanced(unit.name) }
   }
 

@@ -236,12 +236,3 @@ test "a loss that's huge or tiny is solved or rejected like any other" {
   expect edited(part, "{part} loss={each("1e-300kPa", "1e-300%")}") == "43.1"
   expect edited(part, "{part} loss={each("1.7e308kPa", "99.99999999999999%")}").to_float() is none
 }
-
-test "the check of the pressures notices a wrong one" {
-  plant = plant_of(samples.textbook.replace("C\n", "C loss=5%\n"))
-  var states = copy as_described(plant).streams.states
-  expect pressure_rules.are_kept(plant, states)
-
-  states[each(0..states.size)].pressure *= each(0.999, 1.001)
-  expect not pressure_rules.are_kept(plant, states)
-}
