@@ -2,7 +2,7 @@
 // that its outlet leads to, which gives the pressure there and a name for any rejection.
 import ./curve { Property }
 import ./design { Boiler, ClosedHeater }
-import ./rejection { Place, Rejection }
+import ./rejection { Known, Place, Rejection }
 import ./saturation { Saturation }
 import ./steam { State, Tables }
 
@@ -10,32 +10,23 @@ spec fn is_found_at(tables: Tables, place: Place, state: State) -> Bool {
   identical(state.pressure, place.pressure) and tables.supports(state)
 }
 
-fn look_up(tables: Tables, place: Place, property: Property, value: F64) -> State {
+fn look_up(tables: Tables, place: Place, known: Known) -> State {
   claim if succeeds { is_found_at(tables, place, result) }
 
   // It stops exactly when the tables don't have the state, and says which state that is.
-  claim fails == (tables.state(place.pressure, property, value) is none)
-  claim if fails :no_state(named, known, amount) {
-    identical((named, known, amount), (place, property, value))
+  claim fails == match known {
+    :worked_out(property, value) => tables.state(place.pressure, property, value) is none
+    :written(temperature) => tables.state(place.pressure, :temperature, temperature) is none
+  }
+
+  claim if fails :no_state(named, given) {
+    identical((named, given), (place, known))
   } else {
     succeeds
   }
 
-  tables.state(place.pressure, property, value) else fail Rejection.no_state(place, property, value)
-}
-
-// The same, for a temperature from the plant file, which is named as it's written.
-fn look_up_written(tables: Tables, place: Place, temperature: F64) -> State {
-  claim if succeeds { is_found_at(tables, place, result) }
-  claim fails == (tables.state(place.pressure, :temperature, temperature) is none)
-  claim if fails :no_written_state(named, degrees) {
-    identical((named, degrees), (place, temperature))
-  } else {
-    succeeds
-  }
-
-  tables.state(place.pressure, :temperature, temperature)
-    else fail Rejection.no_written_state(place, temperature)
+  tables.state(place.pressure, known.property(), known.value())
+    else fail Rejection.no_state(place, known)
 }
 
 fn boiling_at(tables: Tables, place: Place) -> Saturation {
@@ -60,28 +51,28 @@ pub fn water(tables: Tables, place: Place, property: Property, value: F64) -> St
   }
 
   // Above the saturation table's pressures, there's no boiling point to go by.
-  state = look_up(tables, place, property, value)
+  state = look_up(tables, place, :worked_out(property, value))
   if state.phase is :superheated { fail Rejection.boils(place) }
   state
 }
 
 pub fn boil(tables: Tables, name: Str, boiler: Boiler, outlet: Place) -> State {
   temperature = boiler.temperature else return steam.saturated(boiling_at(tables, outlet), 1.0)
-  state = look_up_written(tables, outlet, temperature)
+  state = look_up(tables, outlet, :written(temperature))
   if state.phase is not :superheated { fail Rejection.not_steam(name) }
   state
 }
 
 pub fn throttle(tables: Tables, inlet: State, outlet: Place) -> State {
-  look_up(tables, outlet, :enthalpy, inlet.point.enthalpy)
+  look_up(tables, outlet, :worked_out(:enthalpy, inlet.point.enthalpy))
 }
 
 // A stage's efficiency applies from its inlet to each of its taps as well as to its exhaust, so a
 // tap doesn't change the steam that goes on past it.
 pub fn expand(tables: Tables, inlet: State, efficiency: F64, outlet: Place) -> State {
-  ideal = look_up(tables, outlet, :entropy, inlet.point.entropy)
+  ideal = look_up(tables, outlet, :worked_out(:entropy, inlet.point.entropy))
   drop = efficiency * (inlet.point.enthalpy - ideal.point.enthalpy)
-  look_up(tables, outlet, :enthalpy, inlet.point.enthalpy - drop)
+  look_up(tables, outlet, :worked_out(:enthalpy, inlet.point.enthalpy - drop))
 }
 
 pub fn reheat(tables: Tables, name: Str, inlet: State, temperature: F64, outlet: Place) -> State {
@@ -89,7 +80,7 @@ pub fn reheat(tables: Tables, name: Str, inlet: State, temperature: F64, outlet:
     fail Rejection.reheater_cools(name, inlet.point.temperature)
   }
 
-  look_up_written(tables, outlet, temperature)
+  look_up(tables, outlet, :written(temperature))
 }
 
 // The condenser and an open heater both deliver water at its boiling point.
@@ -107,8 +98,7 @@ pub fn pump(tables: Tables, name: Str, inlet: State, efficiency: F64, outlet: Pl
   temperature = inlet.point.temperature
   volume = tables.saturation.liquid_volume(temperature) else fail Rejection.no_state(
     Place { name, pressure: inlet.pressure },
-    :temperature,
-    temperature,
+    :worked_out(:temperature, temperature),
   )
 
   work = volume * (outlet.pressure - inlet.pressure) / efficiency

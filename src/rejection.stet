@@ -8,12 +8,37 @@ const max_places = 15
 // A pressure, and the name of the place that has it.
 pub data Place { name: Text, pressure: F64 }
 
+// What a state is looked up by, besides its pressure. A temperature from the plant file is named as
+// it's written, and anything that's worked out is rounded.
+pub type Known = worked_out(Property, F64) | written(temperature: F64)
+
+pub fn Known.property(self) -> Property {
+  match self {
+    :worked_out(property, _) => property
+    :written(_) => :temperature
+  }
+}
+
+pub fn Known.value(self) -> F64 {
+  match self {
+    :worked_out(_, value) | :written(value) => value
+  }
+}
+
+fn Known.text(self) -> Text {
+  number = match self {
+    :worked_out(property, value) => value.to_fixed(property.places)
+    :written(temperature) => units.written_degrees(temperature)
+  }
+
+  "{@property().symbol} = {number} {@property().unit}"
+}
+
 pub type Rejection =
   | not_falling(earlier: Place, later: Place)
   | no_pressure(part: Text, inlet: F64)
   | no_saturation(Place)
-  | no_state(Place, property: Property, value: F64)
-  | no_written_state(Place, temperature: F64)
+  | no_state(Place, Known)
   | not_steam(boiler: Text)
   | reheater_cools(reheater: Text, inlet_temperature: F64)
   | pump_lowers(pump: Text, from: F64, to: F64)
@@ -25,9 +50,7 @@ pub type Rejection =
   | unbalanced(part: Text)
   | no_solution
 
-pub fn Rejection.is_outside_tables(self) -> Bool {
-  self is :no_saturation(_) | :no_state(_, _, _) | :no_written_state(_, _)
-}
+pub fn Rejection.is_outside_tables(self) -> Bool { self is :no_saturation(_) | :no_state(_, _) }
 
 fn Place.text(self) -> Text { "{@name} at {units.kilopascals(@pressure)} kPa" }
 
@@ -49,12 +72,7 @@ pub fn Rejection.message(self) -> Text {
     :no_pressure(part, inlet) =>
       "the loss in {part} would leave no pressure, from the {units.kilopascals(inlet)} kPa going in"
     :no_saturation(place) => "outside the saturation table: {place.text()}"
-    :no_state(place, property, value) => {
-      known = "{property.symbol} = {value.to_fixed(property.places)} {property.unit}"
-      "outside the tables: {place.text()} and {known}"
-    }
-    :no_written_state(place, temperature) =>
-      "outside the tables: {place.text()} and T = {units.written_degrees(temperature)} C"
+    :no_state(place, known) => "outside the tables: {place.text()} and {known.text()}"
     :not_steam(boiler) => "{boiler} is too cold to make steam at its pressure"
     :reheater_cools(reheater, inlet) =>
       "{reheater} wouldn't heat its steam, which arrives at {inlet.to_fixed(1)} C"
