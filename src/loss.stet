@@ -1,22 +1,11 @@
 // The pressure that a part loses, and the pressures on either side of it.
+import ./significant
 
 // A share is of the pressure going in, and is below 1. An amount is in kPa. Both are above zero.
 pub type Loss = zero | share(F64) | amount(F64)
 
-// Arithmetic can leave an exact half just short, by far less than this much of the sixth digit.
-const slack = 1e-7
-
-// A pressure's first six digits and their power of ten, with a half going up as it would by hand.
-fn six_digits(pressure: F64) -> (Int, Int)? {
-  exponent = (try pressure.log10().floor().to_int(-300, 300)) - 5
-  (try (pressure / F64.from_decimal(1, exponent) + slack).round().to_int(), exponent)
-}
-
 // One that isn't above zero, or is far beyond any table, is left as it is to be rejected.
-fn rounded(pressure: F64) -> F64 {
-  (digits, exponent) = six_digits(pressure) else return pressure
-  F64.from_decimal(digits, exponent)
-}
+fn rounded(pressure: F64) -> F64 { significant.as_by_hand(pressure, 6) else pressure }
 
 // The pressure that comes out, which is zero or less if the loss takes it all.
 pub fn Loss.after(self, inlet: F64) -> F64 {

@@ -7,6 +7,7 @@ import ./balance { Balance }
 import ./curve
 import ./plant { Plant }
 import ./rejection { Rejection }
+import ./significant
 import ./steam { Tables }
 
 // Steps multiply a pressure by e^step. The last of them is about one unit in its fourth digit.
@@ -19,7 +20,7 @@ const cautions: List<F64> = [1e-3, 3e-4, 1e-4, 3e-5, 1e-5, 3e-6, 1e-6, 0.0]
 const slim = 0.001
 
 // Rounding can leave an acceptable design with a margin that's just below zero.
-const rounding = 1e-9
+const margin_slack = 1e-9
 
 // A restraint is a rejection within this step of the best pressure.
 const restraint_step = 0.002
@@ -27,11 +28,7 @@ const restraint_step = 0.002
 // Trials are rounded to four digits, so that the pressures in the report are exactly the ones that
 // were solved, and two that differ never print the same.
 fn scaled(pressure: F64, step: F64) -> F64 {
-  exact = pressure * step.exp()
-  exponent = exact.log10().floor().to_int(-300, 300) else return pressure
-  digits =
-    (exact / F64.from_decimal(1, exponent - 3)).round().to_int() else panic("it has four digits")
-  F64.from_decimal(digits, exponent - 3)
+  significant.nearest(pressure * step.exp(), 4) else pressure
 }
 
 // Whether the two have the same pressures, apart from those at the levels in `free`.
@@ -96,7 +93,7 @@ fn margins(plant: Plant, tables: Tables, solved: Balance) -> List<F64> {
 // That turns the rule's edge into a ridge, which short steps can follow whichever way it runs.
 fn merit(plant: Plant, tables: Tables, solved: Balance, caution: F64) -> F64 {
   if caution == 0.0 { return solved.efficiency }
-  room = margins(plant, tables, solved).sum(margin => (margin + rounding).ln())
+  room = margins(plant, tables, solved).sum(margin => (margin + margin_slack).ln())
   solved.efficiency + caution * room
 }
 

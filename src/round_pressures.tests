@@ -1,4 +1,4 @@
-// What `--digits` does to the report. rounding.tests has the rounding itself.
+// What `--digits` does to the report. significant.tests has the rounding itself.
 import server/scenarios { CommandResult, run_command, write_file }
 import ./audit
 import ./helpers { as_described }

@@ -2,6 +2,7 @@
 import ./balance { Balance }
 import ./plant { Plant }
 import ./rejection { Rejection }
+import ./significant
 import ./steam { Tables }
 
 pub type Digits = Int where 1 <= it <= 3, "should be 1, 2 or 3"
@@ -18,18 +19,6 @@ pub fn Obstacle.message(self) -> Text {
       "the efficiency would be {found}, and as described it's {before}"
     }
   }
-}
-
-// This goes by the digits that are printed, so that 8.35 is a half although its F64 is just short.
-fn significant(pressure: F64, digits: Digits) -> F64 {
-  (whole, exponent) = pressure.decimal_digits() else panic("a solved pressure is finite")
-  var dropped = 0, unit = 1
-  while whole / unit >= 10.pow(digits) {
-    dropped += 1
-    unit *= 10
-  }
-
-  F64.from_decimal((whole + unit / 2) / unit, exponent + dropped)
 }
 
 // The design with each of the free pressures in `best` rounded. Like the search's own result, it
@@ -50,14 +39,16 @@ pub fn round(
       is_free = plant.levels.get(at) is some(level) and level.is_free
       identical(
         result.pressures[at],
-        if is_free { significant(pressure, digits) } else { pressure },
+        if is_free { significant.as_printed(pressure, digits) } else { pressure },
       )
     }
   }
 
   var pressures = copy best.pressures
   for at, level in plant.levels {
-    if level.is_free { pressures[at] = significant(best.pressures[at], digits) }
+    if level.is_free {
+      pressures[at] = significant.as_printed(best.pressures[at], digits)
+    }
   }
 
   solved = balance.solve(plant, tables, pressures) catch reason { fail Obstacle.rejected(reason) }
