@@ -2,9 +2,6 @@
 import ./curve { Property }
 import ./units
 
-// Beyond this, a percentage's digits are only rounding.
-const max_places = 15
-
 // A pressure, and the name of the place that has it.
 pub data Place { name: Text, pressure: F64 }
 
@@ -54,17 +51,6 @@ pub fn Rejection.is_outside_tables(self) -> Bool { self is :no_saturation(_) | :
 
 fn Place.text(self) -> Text { "{@name} at {units.kilopascals(@pressure)} kPa" }
 
-// A share as a percentage, with as many places as it takes to tell it from `other`.
-pub fn percent(share: F64, other: F64) -> Text {
-  var places: u8 = 2
-  while places < max_places
-      and units.percent(share, places).to_float() == units.percent(other, places).to_float() {
-    places += 1
-  }
-
-  "{units.percent(share, places)}%"
-}
-
 pub fn Rejection.message(self) -> Text {
   match self {
     :not_falling(earlier, later) =>
@@ -81,11 +67,14 @@ pub fn Rejection.message(self) -> Text {
     :boils(place) => "the feedwater would boil in {place.text()}"
     :drains_uphill(link, from, to) =>
       "{link} can't drain from {units.kilopascals(from)} up to {units.kilopascals(to)} kPa"
-    :negative_flow(link, flow) =>
-      "negative bleed: {link} would carry {percent(flow, 0.0)} of the boiler's flow"
+    :negative_flow(link, flow) => {
+      share = units.percent_apart_from(flow, 0.0)
+      "negative bleed: {link} would carry {share}% of the boiler's flow"
+    }
     :too_wet(stage, wetness, limit) => {
-      (found, allowed) = (percent(wetness, limit), percent(limit, wetness))
-      "the exhaust of {stage} would be {found} wet, and the limit is {allowed}"
+      found = units.percent_apart_from(wetness, limit)
+      allowed = units.percent_apart_from(limit, wetness)
+      "the exhaust of {stage} would be {found}% wet, and the limit is {allowed}%"
     }
     :no_power => "the pumps would use all that the generator makes"
     :unbalanced(part) => "no flows were found that balance {part}"

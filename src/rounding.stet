@@ -4,6 +4,7 @@ import ./plant { Plant }
 import ./rejection { Rejection }
 import ./significant
 import ./steam { Tables }
+import ./units
 
 pub type Digits = Int where 1 <= it <= 3, "should be 1, 2 or 3"
 
@@ -14,9 +15,9 @@ pub fn Obstacle.message(self) -> Text {
   match self {
     :rejected(reason) => reason.message()
     :worse(efficiency, described) => {
-      (found, before) =
-        (rejection.percent(efficiency, described), rejection.percent(described, efficiency))
-      "the efficiency would be {found}, and as described it's {before}"
+      found = units.percent_apart_from(efficiency, described)
+      before = units.percent_apart_from(described, efficiency)
+      "the efficiency would be {found}%, and as described it's {before}%"
     }
   }
 }

@@ -26,6 +26,20 @@ pub fn written_degrees(temperature: F64) -> Text {
 
 pub fn percent(share: F64, places: u8) -> Text { (100.0 * share).to_fixed(places) }
 
+// Beyond this, a percentage's digits are only rounding.
+const max_places = 15
+
+// The same as `percent`, with two places, or as many as it takes to tell `share` from `other`.
+pub fn percent_apart_from(share: F64, other: F64) -> Text {
+  var places: u8 = 2
+  while places < max_places
+      and percent(share, places).to_float() == percent(other, places).to_float() {
+    places += 1
+  }
+
+  percent(share, places)
+}
+
 test "a pressure is the same in every unit" {
   expect PressureUnit.bar.to_kilopascals(1.1) == 110.0
   expect PressureUnit.megapascal.to_kilopascals(0.11) == 110.0
