@@ -10,8 +10,9 @@ pub type Count = Int where 1 <= it <= 6
 // Arithmetic can leave an exact half just short, by far less than this much of the last digit.
 const half_slack = 1e-7
 
-// Returns none for a pressure that isn't above zero, or is far beyond any table.
-fn by_division(pressure: F64, digits: Count, slack: F64) -> F64? {
+// Returns none for a pressure that isn't above zero, or is far beyond any table. The search calls
+// this all the time, and inlining folds in each caller's digits and slack.
+inline fn by_division(pressure: F64, digits: Count, slack: F64) -> F64? {
   exponent = (try pressure.log10().floor().to_int(-300, 300)) - (digits - 1)
   whole = try (pressure / F64.from_decimal(1, exponent) + slack).round().to_int()
   F64.from_decimal(whole, exponent)

@@ -5,8 +5,10 @@ import ./isobar { Isobar }
 import ./saturation { SaturationTable }
 import ./sheet
 
-// `blends[i]` joins `isobars[i]` to the next isobar.
-pub type SuperheatedTable { isobars: List<Isobar>, blends: List<Blend> }
+// `blends[i]` joins `isobars[i]` to the next isobar. Every lookup of steam searches the isobars'
+// pressures, so those are kept in a list of their own.
+pub type SuperheatedTable { isobars: List<Isobar>, pressures: List<F64>, blends: List<Blend> }
+  claim identical(@pressures, @isobars.map(line => line.pressure))
   claim are_joined(@isobars, @blends)
 
 spec fn are_joined(isobars: [Isobar], blends: [Blend]) -> Bool {
@@ -23,7 +25,8 @@ pub fn read(text: Str, saturated: SaturationTable) -> SuperheatedTable {
     isobars.push(next)
   }
 
-  SuperheatedTable { isobars, blends }
+  pressures = isobars.map(line => line.pressure)
+  SuperheatedTable { isobars, pressures, blends }
 }
 
 // Whether this pressure is from that of the table's first isobar to that of its last.
@@ -46,7 +49,7 @@ pub fn SuperheatedTable.vapor_curve(self, pressure: F64, saturated_vapor: Point?
     last.temperature.is_nan() or @reaches(pressure, last.temperature)
   }
 
-  (low, high) = curve.bracket(@isobars.map(line => line.pressure), pressure) else return []
+  (low, high) = curve.bracket(@pressures, pressure) else return []
   lower = @isobars[low]
   upper = @isobars[high]
   if low == high { return lower.points }
