@@ -1,6 +1,6 @@
-// Whole reports, compared with those in test/reports.
-import server/scenarios
-import ./main { expect_rejection, expect_report }
+// Whole reports, compared with those in test/reports and README.md.
+import server/scenarios { run_command }
+import ./main { expect_rejection, expect_report, with_plant }
 import ./samples {
   TableFiles, coarse_from_200, coarse_tables, example_tables, plant_text, textbook,
 }
@@ -56,4 +56,19 @@ test "a saturation table that runs on to the critical point doesn't dry the exha
 test "steam between isobars that are far apart is as it's found by hand" with scenarios {
   tables = example_tables.isobars_where(pressure => not (10_000.0 < pressure < 16_500.0))
   expect_report("--as-described", plant_text("wide-gap"), tables, "wide-gap-as-described")
+}
+
+const readme: Str = embed "../README.md"
+
+// Whether README.md has just these lines, as an indented block.
+fn readme_shows(text: Str) -> Bool {
+  block = text.lines().map(line => "    {line}".trim_end() + "\n").join("")
+  readme.contains("\n\n{block}\n")
+}
+
+test "README.md's first plant prints the report that's shown there" with scenarios {
+  plant = samples.text("one-heater.plant")
+  with_plant(plant, () => {
+    expect readme_shows(plant) and readme_shows(run_command("plant sat sup").stdout)
+  })
 }

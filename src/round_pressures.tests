@@ -13,7 +13,7 @@ test "the report is of the design with each free pressure rounded, and no other"
     (2, textbook, "reheat-2-digits"),
     (1, plant_text("reheat-with-losses"), "reheat-with-losses-1-digit"),
     (2, plant_text("free-exhaust"), "free-exhaust-2-digits"),
-    (3, plant_text("one-heater"), "one-heater-3-digits"),
+    (3, samples.text("one-heater.plant"), "one-heater-3-digits"),
     (1, plant_text("all-fixed"), "all-fixed-1-digit"),
     (2, plant_text("no-heaters"), "no-heaters"),
   )
