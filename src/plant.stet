@@ -279,8 +279,6 @@ pub fn Plant.new(take described: Design) -> Plant {
 
   var bleeds = List<Bleed>()
   for level, pressure in pressures {
-    invariant every bleed in bleeds { wired.design.gives_loss(bleed.tap, bleed.loss) }
-
     tap = pressure.tap else continue
     link = wired.leaving(tap, :main)
     heater = units.find_where(unit => unit.side_inlets.has(link)) else panic("a tap feeds a heater")

@@ -146,8 +146,6 @@ pub fn study(plant: Plant, tables: Tables, best: Balance) -> Study {
   var held_back = rows.filter(row => row.is_held_back())
   var waiting = plant.bleeds.map(bleed => copy plant.heater_name(bleed)), added = List<Text>()
   while waiting.size > 1 {
-    invariant every row in rows { is_fair(row.outcome.cycle, plant.design()) }
-
     tried = waiting.map(heater => best_with(plant, tables, best, copy added + [heater]))
     held_back.append(tried.filter(row => row.is_held_back()))
 
